@@ -1,0 +1,101 @@
+// The columns that the rules declare, and how their values are read and shown.
+import text_search
+import time
+import unicode
+import ./values { Number, Value, max_digits }
+
+pub type Decimals = Int where 0 <= it <= max_digits
+
+pub type Kind =
+  | number(Decimals)
+  | date
+  | text
+  | one_of(List<Text>)  // ranked as they're listed
+  | any_of(List<Text>)  // a worker may have several, as with skills
+
+// A unique field is required too.
+pub type Presence = required | optional | unique
+
+pub data Field { name: Text, kind: Kind, presence: Presence = :required }
+
+// Says what's wrong with a value or a line. The caller knows where that was.
+pub data Mistake { message: Text }
+
+// Drops the differences that shouldn't change anyone's turn: case, accents, spacing and invisible
+// characters.
+pub fn normalize(text: Str) -> Text {
+  var visible = ""
+  for char in text.chars {
+    if not unicode.is_default_ignorable(char) { visible.push_char(char) }
+  }
+
+  unicode.words(text_search.fold(visible)).join(" ")
+}
+
+// Returns a count of the last decimal place, so 12.5 with two decimals is 1250. It never rounds.
+fn read_number(text: Str, decimals: Decimals) -> Number? {
+  unsigned = text.strip_prefix("-") else text.trim_prefix("+")
+  (whole, after_point) = unsigned.cut('.')
+  fraction = after_point else ""
+  if whole.is_empty() and fraction.is_empty() { return none }
+
+  kept = fraction.first_bytes(decimals)
+  if fraction.bytes[kept.size..].any(byte => byte != '0') { return none }
+  digits = "0{whole}{kept.pad_end(decimals, '0')}"
+  magnitude = try Number.of(try digits.parse_digits(10))
+  if text.starts_with("-") { -magnitude } else { magnitude }
+}
+
+fn show_number(number: Number, decimals: Decimals) -> Text {
+  if decimals == 0 { return "{number}" }
+  scale = 10.pow(decimals)
+  sign = if number < 0 { "-" } else { "" }
+  "{sign}{number.abs() / scale}.{(number.abs() % scale).zero_pad(decimals)}"
+}
+
+fn Kind.read(self, text: Str) -> Value? {
+  match self {
+    :number(decimals) => :number(try read_number(text, decimals))
+    :date => {
+      date = try time.Date.read(text)
+      :number(date.year * 10_000 + date.month * 100 + date.day)
+    }
+    :text => {
+      normalized = normalize(text)
+      if normalized.is_empty() { none } else { :text(normalized) }
+    }
+    :one_of(choices) | :any_of(choices) => {
+      position = try choices.find_where(choice => text_search.equals_no_case(choice, text))
+      :number(position + 1)
+    }
+  }
+}
+
+pub fn Kind.description(self) -> Text {
+  match self {
+    :number(0) => "a whole number of up to {max_digits} digits"
+    :number(decimals) =>
+      "a number with up to {decimals.with_noun("decimal", "decimals")} ({max_digits} digits in all)"
+    :date => "a date such as 2027-01-31"
+    :text => "some text"
+    :one_of(choices) | :any_of(choices) => "one of {choices.join(", ")}"
+  }
+}
+
+// Reads one value. For an `any of` field, that's one item of the list.
+pub fn Field.read(self, text: Str) -> Value {
+  @kind.read(text)
+    else fail Mistake { message: "{@name} must be {@kind.description()}, not \"{text}\"" }
+}
+
+// Shows a value that this field has read.
+pub fn Field.show(self, value: Value) -> Text {
+  match (@kind, value) {
+    (_, :text(text)) => "\"{text}\""
+    (:number(decimals), :number(n)) => show_number(n, decimals)
+    (:date, :number(n)) =>
+      "{(n / 10_000).zero_pad(4)}-{(n / 100 % 100).zero_pad(2)}-{(n % 100).zero_pad(2)}"
+    (:one_of(choices) | :any_of(choices), :number(n)) => choices[n - 1]
+    (:text, :number(_)) => panic("a text field reads only texts")
+  }
+}

@@ -1,0 +1,36 @@
+fn field_of(take kind: Kind) -> Field { Field { name: "x", kind } }
+
+test "a number is read exactly" {
+  expect read_number(each("12.5", "+12.50", "012.5000"), 2) == 1250
+  expect read_number("-.05", 2) == -5
+  expect read_number(each("-0", "0.0", ".0"), 0) == 0
+  expect read_number("-999999999999999999", 0) == -999_999_999_999_999_999
+}
+
+test "a number that would need rounding or guessing is refused" {
+  expect read_number(each("1.234", "1,5", "1e3", "--1", "-+1", "1.-2", "1.2.0", "1.é"), 2) is none
+  expect read_number(each("", "-", ".", "1 2", "1_0", "10000000000000000"), 2) is none
+}
+
+test "a number that's shown reads back" (number: Number, decimals: Decimals) {
+  expect read_number(show_number(number, decimals), decimals) == number
+}
+
+test "a date has to be on the calendar" {
+  since = field_of(:date)
+  expect since.read("2024-02-29") == :number(20240229)
+  expect since.show(:number(20240229)) == "2024-02-29"
+  expect since.read(each("2023-02-29", "1/2/2023", "-001-01-01")) fails Mistake { .. }
+}
+
+test "a name's case, accents and spacing don't count" {
+  typed = each("José O'Neil", "JOSE\u{301}  O’NEIL", "jose\u{a0}o'\u{200b}neil")
+  expect field_of(:text).read(typed) == :text("jose o'neil")
+}
+
+test "a choice ranks as it's listed" {
+  class = field_of(:one_of(["steady", "A", "casual"]))
+  expect class.read("a") == :number(2)
+  expect class.show(:number(2)) == "A"
+  expect class.read("C") fails Mistake { message: `x must be one of steady, A, casual, not "C"` }
+}
