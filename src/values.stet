@@ -17,3 +17,12 @@ pub spec fn is_lower(a: Value, b: Value) -> Bool {
     (:number(_), :text(_)) => false
   }
 }
+
+pub fn Value.is_below(self, other: Value) -> Bool {
+  claim result == is_lower(self, other)
+
+  match self {
+    :number(x) => other is :number(y) and x < y
+    :text(x) => if other is :text(y) { x < y } else { true }
+  }
+}

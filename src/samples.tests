@@ -1,0 +1,27 @@
+// Fields, workers and rules that several modules' tests share.
+import ./fields { Field }
+import ./order { Condition, Rule, Sorting, Worker }
+import ./values { Number }
+
+pub const card = Field { name: "card", kind: :number(0), presence: :unique }
+pub const hours = Field { name: "hours", kind: :number(0), presence: :optional }
+pub const skills = Field { name: "skills", kind: :any_of(["crane", "winch"]) }
+
+pub const has_crane = Condition { field: skills, test: :has(:number(1)) }
+pub const under_forty = Condition { field: hours, test: :under(:number(40), false, false) }
+
+pub fn worker_with(number: Number, worked: Number? = none, drives_crane: Bool = false) -> Worker {
+  var worker = Worker {}
+  worker.values["card"] = :number(number)
+  if worked is some(n) { worker.values["hours"] = :number(n) }
+  worker.lists["skills"] = if drives_crane { [:number(2), :number(1)] } else { [:number(2)] }
+  worker
+}
+
+pub fn rule_by(field: Field, conditions: [Condition] = []) -> Rule {
+  Rule { line: 1, conditions, ordering: :by(Sorting { field }) }
+}
+
+pub fn first_if(condition: Condition, conditions: [Condition] = []) -> Rule {
+  Rule { line: 1, conditions, ordering: :put(:first, condition) }
+}
