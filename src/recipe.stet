@@ -1,0 +1,79 @@
+// Compiles rules into a recipe, or refuses them if they don't define one strict order.
+import ./fields { Field }
+import ./order { Condition, Rule }
+
+pub type Refusal = could_tie | unsettled(line: Int, condition: Condition)
+
+// Rules that have been accepted. Each makes one part of a key.
+pub type Recipe {
+  pub readonly fields: List<Field>,
+  pub readonly rules: List<Rule>,
+  pub readonly id_field: Field,  // the unique field that the rules end with
+}
+  claim @id_field.presence is :unique and ends_with(@rules, @id_field)
+  claim every at in 0..@rules.size { is_settled(@rules, at) }
+
+pub spec fn ends_with(rules: [Rule], field: Field) -> Bool {
+  last = rules.last() else return false
+  last.conditions.is_empty() and last.ordering is :by(sorting) and sorting.field == field
+}
+
+// Two workers who are still tied at this rule either both meet its conditions, or neither does.
+// Without that, a conditional rule could put three workers in a circle.
+pub spec fn is_settled(rules: [Rule], at: Int) -> Bool {
+  rule = rules.get(at) else return false
+  every condition in rule.conditions {
+    any before in 0..at { settles(rules[before], rule, condition) }
+  }
+}
+
+// True if `earlier` applies wherever `rule` does, and separates those who meet the condition from
+// those who don't.
+pub fn settles(earlier: Rule, rule: Rule, condition: Condition) -> Bool {
+  separates = match earlier.ordering {
+    :by(sorting) => sorting.field == condition.field and condition.test is not :has(_)
+    :put(_, asked) => asked.field == condition.field and asked.test == condition.test
+  }
+
+  separates and earlier.conditions.all(needed => rule.conditions.has(needed))
+}
+
+fn unsettled_condition(rules: [Rule], at: Int) -> Condition? {
+  require 0 <= at < rules.size
+  claim (result is none) == is_settled(rules, at)
+
+  rule = rules[at]
+  rule.conditions.first_where(condition => {
+    not rules[..at].any(earlier => settles(earlier, rule, condition))
+  })
+}
+
+// Returns the unique field that this rule orders everyone by, if it does.
+pub fn closing_field(rule: Rule) -> Field? {
+  :by(sorting) = rule.ordering else return none
+  if rule.conditions.is_empty() and sorting.field.presence is :unique {
+    sorting.field
+  } else {
+    none
+  }
+}
+
+pub fn compile(fields: [Field], rules: [Rule]) -> Recipe {
+  claim if succeeds { result.fields == fields and result.rules == rules }
+
+  // Rules are refused for no other reasons.
+  claim succeeds
+    == (rules.last() is some(last)
+      and closing_field(last) is not none
+      and every at in 0..rules.size { is_settled(rules, at) })
+
+  for at, rule in rules {
+    if unsettled_condition(rules, at) is some(condition) {
+      fail Refusal.unsettled(rule.line, condition)
+    }
+  }
+
+  last = rules.last() else fail Refusal.could_tie
+  id_field = closing_field(last) else fail Refusal.could_tie
+  Recipe { fields, rules, id_field }
+}
