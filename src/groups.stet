@@ -16,9 +16,15 @@ pub spec fn is_ahead(a: [Int], b: [Int]) -> Bool {
   if a[0] == b[0] { is_ahead(a[1..], b[1..]) } else { a[0] < b[0] }
 }
 
+pub spec fn all_fit(groups: [Int]) -> Bool {
+  every group in groups { 0 <= group <= 999 }
+}
+
 pub spec fn flipped(groups: [Int]) -> [Int] { groups.map(group => 999 - group) }
 
 spec fn thousands(n: Int) -> [Int] {
+  claim all_fit(result)
+
   if n <= 0 { [] } else { thousands(n / 1000) + [n % 1000] }
 }
 

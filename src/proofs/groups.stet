@@ -78,3 +78,9 @@ pub proof fn avoids_the_ends(value: Value) {
     has_few_thousands(if n < 0 { -n } else { n })
   }
 }
+
+pub proof fn values_fit(value: Value) {
+  claim all_fit(groups_of(value))
+
+  if value is :number(n) { has_few_thousands(n.abs()) }
+}
