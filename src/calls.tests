@@ -1,0 +1,22 @@
+import ./samples { card, hours, rule_by, worker_with }
+
+test "workers are called from the most negative number up, and a missing one last" {
+  compiled = recipe.compile([card, hours], [rule_by(hours), rule_by(card)])
+  workers = [
+    worker_with(1),
+    worker_with(20, 9),
+    worker_with(3, 9),
+    worker_with(4, -2),
+    worker_with(5, -1000),
+    worker_with(6, 1000),
+  ]
+
+  expect line_up(compiled, workers).map(call => call.row) == [4, 3, 2, 1, 5, 0]
+  expect line_up(compiled, []).is_empty()
+}
+
+test "a repeat names both rows" {
+  workers = [worker_with(1), worker_with(2), worker_with(3), worker_with(2, 8)]
+  expect find_repeat(workers, card) == Repeat { field: card, first_row: 1, second_row: 3 }
+  expect find_repeat(workers[..3], card) is none
+}
