@@ -1,0 +1,74 @@
+// Splits one line of a rules file into words, quoted texts and signs.
+import scan
+import ./fields { Mistake }
+
+// A quoted text is never a keyword, so "missing" can be the name of a class.
+type Token = word(Text) | quoted(Text) | sign(Text)
+
+pub type Tokens { remaining: Deque<Token> }
+
+const signs: List<Text> = ["<=", ">=", "<", ">", "=", ",", ":"]
+
+fn is_in_word(char: Char) -> Bool {
+  not char.is_space() and char is not '<' | '>' | '=' | ',' | ':' | '"' | '#'
+}
+
+fn scan_token(edit scanner: scan.Scanner) -> Token {
+  for sign in signs {
+    if scanner.eat(sign) { return :sign(sign) }
+  }
+
+  if not scanner.eat("\"") { return :word(scanner.eat_chars_while(is_in_word)) }
+
+  text = scanner.eat_until('"').trim()
+  if not scanner.eat("\"") { fail Mistake { message: "a quote isn't closed" } }
+  if text.is_empty() {
+    fail Mistake { message: "there's nothing between the quotes" }
+  }
+
+  :quoted(text)
+}
+
+pub fn Tokens.new(line: Str) -> Tokens {
+  var scanner = scan.new(line), remaining = Deque<Token>()
+  loop {
+    _ = scanner.eat_chars_while(char => char.is_space())
+    if scanner.is_at_end() or scanner.eat("#") { return Tokens { remaining } }
+    remaining.push_back(scan_token(edit scanner))
+  }
+}
+
+pub fn Tokens.is_at_end(self) -> Bool { @remaining.size == 0 }
+
+pub fn Tokens.expected(self, wanted: Str) -> Mistake {
+  found: Text = match @remaining.first() {
+    some(:word(text) | :sign(text)) => "`{text}`"
+    some(:quoted(text)) => "\"{text}\""
+    none => "the end of the line"
+  }
+
+  Mistake { message: "expected {wanted}, but found {found}" }
+}
+
+// Consumes a keyword, in either case, or a sign, if it comes next.
+pub fn Tokens.eat(edit self, keyword: Str) -> Bool {
+  is_next =
+    @remaining.first() is some(:word(text) | :sign(text)) and text.equals_no_case_ascii(keyword)
+  if is_next { _ = @remaining.pop_front() }
+  is_next
+}
+
+pub fn Tokens.demand(edit self, keyword: Str) {
+  if not @eat(keyword) { fail @expected("`{keyword}`") }
+}
+
+// Consumes a name or a value, with or without quotes.
+pub fn Tokens.next_text(edit self, wanted: Str) -> Text {
+  text: Text = match @remaining.first() {
+    some(:word(next) | :quoted(next)) => next
+    some(:sign(_)) | none => fail @expected(wanted)
+  }
+
+  _ = @remaining.pop_front()
+  text
+}
