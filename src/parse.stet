@@ -1,0 +1,227 @@
+// Reads a rules file, which has one field or one rule on each line. README.md has the grammar.
+import text_search
+import ./fields { Decimals, Field, Kind, Mistake, Presence }
+import ./order { Condition, Ordering, Place, Rule, Sorting }
+import ./tokens { Tokens }
+import ./values { Value, max_digits }
+
+// Why a file is refused. There's no line if the fault is in the file as a whole.
+pub data Problem { line: Int?, message: Text }
+
+type Parser {
+  start: Text?,  // the value of --start
+  has_used_start: Bool = false,
+  declared: List<Field> = [],
+  rules: List<Rule> = [],
+}
+
+fn parse_choices(edit line: Tokens) -> List<Text> {
+  line.demand("of")
+  var choices = List<Text>()
+  loop {
+    choice = line.next_text("a choice")
+    if choices.any(other => text_search.equals_no_case(other, choice)) {
+      fail Mistake { message: "{choice} is listed twice" }
+    }
+
+    if choice.has(';') or choice.has(',') {
+      fail Mistake { message: "a choice can't have `;` or `,` in it, as \"{choice}\" does" }
+    }
+
+    choices.push(choice)
+    if not line.eat(",") { return choices }
+  }
+}
+
+fn parse_decimals(edit line: Tokens) -> Decimals {
+  if not line.eat("with") { return 0 }
+  count = line.next_text("how many decimals")
+  if count.parse_digits(10) is some(number) and Decimals.of(number) is some(decimals) {
+    if not line.eat("decimal") { line.demand("decimals") }
+    return decimals
+  }
+
+  fail Mistake { message: "a number can have 0 to {max_digits} decimals, not {count}" }
+}
+
+fn parse_kind(edit line: Tokens) -> Kind {
+  if line.eat("number") { return :number(parse_decimals(edit line)) }
+  if line.eat("date") { return :date }
+  if line.eat("text") { return :text }
+  if line.eat("one") { return :one_of(parse_choices(edit line)) }
+  if line.eat("any") { return :any_of(parse_choices(edit line)) }
+  fail line.expected("`number`, `date`, `text`, `one of` or `any of`")
+}
+
+fn parse_presence(edit line: Tokens) -> Presence {
+  if line.eat("unique") { :unique } else if line.eat("optional") { :optional } else { :required }
+}
+
+fn parse_place(edit line: Tokens) -> Place? {
+  if line.eat("first") { :first } else if line.eat("last") { :last } else { none }
+}
+
+fn Parser.find(self, name: Str) -> Field? {
+  @declared.first_where(field => text_search.equals_no_case(field.name, name))
+}
+
+fn Parser.declaration(self, edit line: Tokens) -> Field {
+  name = line.next_text("a field's name")
+  if @find(name) is not none { fail Mistake { message: "{name} is declared twice" } }
+  line.demand(":")
+  presence = parse_presence(edit line)
+  kind = parse_kind(edit line)
+  if kind is :any_of(_) and presence is not :required {
+    fail Mistake {
+      message: "an `any of` field may always be empty, and isn't marked {presence.name}",
+    }
+  }
+
+  Field { name, kind, presence }
+}
+
+fn Parser.field(self, edit line: Tokens) -> Field {
+  name = line.next_text("a field's name")
+  @find(name) else fail Mistake { message: "no field above this line is named {name}" }
+}
+
+fn demand_optional(field: Field) {
+  if field.presence is not :optional {
+    fail Mistake { message: "{field.name} can't be missing, since it isn't declared optional" }
+  }
+}
+
+fn parse_alternatives(edit line: Tokens, field: Field) -> List<Value?> {
+  var wanted = List<Value>(), wants_missing = false
+  loop {
+    if line.eat("missing") {
+      demand_optional(field)
+      wants_missing = true
+    } else {
+      wanted.push_unique(field.read(line.next_text("a value")))
+    }
+
+    if not line.eat("or") { break }
+  }
+
+  // One order, so that `A or B` and `B or A` are the same test.
+  wanted.sort_with((a, b) => a.is_below(b))
+  var alternatives: List<Value?> = wanted.map(value => some(value))
+  if wants_missing { alternatives.push(none) }
+  alternatives
+}
+
+// `>=` is held as the opposite of `<`, and `>` as the opposite of `<=`.
+table Comparison | sign: Str | or_equal: Bool | is_negated: Bool {
+  less           | "<"       | false          | false
+  at_most        | "<="      | true           | false
+  at_least       | ">="      | false          | true
+  greater        | ">"       | true           | true
+}
+
+fn Parser.condition(self, edit line: Tokens) -> Condition {
+  field = @field(edit line)
+  if field.kind is :any_of(_) {
+    is_negated = line.eat("lacks")
+    if not is_negated and not line.eat("has") { fail line.expected("`has` or `lacks`") }
+    return Condition { field, test: :has(field.read(line.next_text("a value"))), is_negated }
+  }
+
+  if line.eat("is") {
+    is_negated = line.eat("not")
+    return Condition { field, test: :among(parse_alternatives(edit line, field)), is_negated }
+  }
+
+  for comparison in Comparison.all {
+    if not line.eat(comparison.sign) { continue }
+    limit = field.read(line.next_text("a value"))
+    is_negated = comparison.is_negated
+
+    // A missing value meets no comparison, so it has to pass a test that will be negated.
+    or_missing = is_negated and field.presence is :optional
+    return Condition { field, test: :under(limit, comparison.or_equal, or_missing), is_negated }
+  }
+
+  fail line.expected("`is`, `is not`, `<`, `<=`, `>` or `>=`")
+}
+
+fn Parser.rotation_start(edit self, edit line: Tokens, field: Field) -> Value {
+  line.demand("from")
+  if not line.eat("--start") { return field.read(line.next_text("a value or `--start`")) }
+  @has_used_start = true
+  start = @start else fail Mistake { message: "give the {field.name} to rotate from, with --start" }
+  field.read(start) catch mistake { fail Mistake { message: "--start: {mistake.message}" } }
+}
+
+fn Parser.sorting(edit self, edit line: Tokens) -> Sorting {
+  field = @field(edit line)
+  if field.kind is :any_of(_) {
+    fail Mistake { message: "a list has no order. Write `first if {field.name} has ...`" }
+  }
+
+  var sorting = Sorting { field }
+  if not line.eat("ascending") { sorting.is_descending = line.eat("descending") }
+  _ = line.eat(",")
+  if line.eat("rotating") {
+    sorting.start = @rotation_start(edit line, field)
+    _ = line.eat(",")
+  }
+
+  if line.eat("missing") {
+    demand_optional(field)
+    sorting.missing = parse_place(edit line) else fail line.expected("`first` or `last`")
+  } else if field.presence is :optional {
+    fail line.expected("`missing first` or `missing last`, since {field.name} is optional")
+  }
+
+  sorting
+}
+
+fn Parser.ordering(edit self, edit line: Tokens) -> Ordering {
+  if line.eat("by") { return :by(@sorting(edit line)) }
+  place = parse_place(edit line) else fail line.expected("a rule: `by`, `first if` or `last if`")
+  line.demand("if")
+  :put(place, @condition(edit line))
+}
+
+fn Parser.conditions(self, edit line: Tokens) -> List<Condition> {
+  if not line.eat("when") { return [] }
+  var conditions: List<Condition> = [@condition(edit line)]
+  while line.eat("and") { conditions.push(@condition(edit line)) }
+  line.demand(":")
+  conditions
+}
+
+fn Parser.add_line(edit self, number: Int, text: Str) {
+  var line = Tokens(text)
+  if line.is_at_end() { return }
+  if line.eat("field") {
+    @declared.push(@declaration(edit line))
+  } else {
+    conditions = @conditions(edit line)
+    ordering = @ordering(edit line)
+    @rules.push(Rule { line: number, conditions, ordering })
+  }
+
+  if not line.is_at_end() { fail line.expected("the end of the line") }
+}
+
+pub data Rulebook { fields: List<Field>, rules: List<Rule> }
+
+pub fn rulebook(text: Str, start: Text? = none) -> Rulebook {
+  var parser = Parser { start }
+  for index, line in text.trim_prefix("\u{feff}").lines() {
+    parser.add_line(index + 1, line) catch mistake {
+      fail Problem { line: index + 1, message: mistake.message }
+    }
+  }
+
+  if start is not none and not parser.has_used_start {
+    fail Problem {
+      line: none,
+      message: "--start was given, but no rule is `rotating from --start`",
+    }
+  }
+
+  Rulebook { fields: parser.declared, rules: parser.rules }
+}

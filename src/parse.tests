@@ -1,0 +1,79 @@
+import ./order { Worker }
+
+const declarations = """
+  field card: unique number
+  field class: one of A, B, "day casual"
+  field hours: optional number with 1 decimal
+  field skills: any of crane, winch
+  """
+
+fn rule_of(line: Str, start: Text? = none) -> Rule {
+  rulebook("{declarations}\n{line}", start).rules[0]
+}
+
+fn complaint(line: Str, start: Text? = none) -> Text {
+  _ = rulebook("{declarations}\n{line}", start) catch problem { return problem.message }
+  "accepted"
+}
+
+test "a rule has a direction, a rotation and a place for missing values" {
+  rule = rule_of("by Hours descending, rotating from --start, missing first", "-2.5")
+  expect rule.line == 5
+  expect rule.ordering
+    is :by(Sorting { is_descending: true, start: some(:number(-25)), missing: :first, .. })
+}
+
+test "each condition is met by the right hours" {
+  cases: List<(Text, List<Bool>)> = [
+    // For no hours, 3.9, 4.0 and 4.1.
+    ("< 4", [false, true, false, false]),
+    ("<= 4", [false, true, true, false]),
+    ("> 4", [false, false, false, true]),
+    (">= 4", [false, false, true, true]),
+    ("is 4", [false, false, true, false]),
+    ("is not 4", [true, true, false, true]),
+    ("is missing or 4.1", [true, false, false, true]),
+    ("is not missing or 4.1", [false, true, true, false]),
+  ]
+
+  var workers: List<Worker> = [Worker {}]
+  for tenths in 39..=41 {
+    workers.push(Worker { values: Map.of_pairs([("hours", :number(tenths))]) })
+  }
+
+  for (condition, expected) in cases {
+    rule = rule_of("when hours {condition}: by card")
+    expect workers.map(worker => rule.applies_to(worker)) == expected
+  }
+}
+
+test "the order of alternatives doesn't matter" {
+  expect rule_of(`last if class is "day casual" or A`)
+    == rule_of(`last if class is a or "day casual"`)
+}
+
+test "a mistake in a declaration is explained" {
+  expect complaint("field CARD: text") == "CARD is declared twice"
+  expect complaint("field x: one of a, A") == "A is listed twice"
+  expect complaint("field x: any of a;b").starts_with("a choice can't have")
+  expect complaint("field x: unique any of a").ends_with("isn't marked unique")
+  expect complaint("field x: unique optional text").ends_with("but found `optional`")
+  expect complaint("field x: number with 19 decimals").ends_with("0 to 18 decimals, not 19")
+}
+
+test "a mistake in a rule is explained" {
+  expect complaint("by age") == "no field above this line is named age"
+  expect complaint("by hours").starts_with("expected `missing first` or `missing last`")
+  expect complaint("by card, missing last").starts_with("card can't be missing")
+  expect complaint("first if card is missing").starts_with("card can't be missing")
+  expect complaint("by card decending") == "expected the end of the line, but found `decending`"
+  expect complaint("by skills").starts_with("a list has no order")
+  expect complaint("first if skills has cran") == `skills must be one of crane, winch, not "cran"`
+  expect complaint("when class is A by card") == "expected `:`, but found `by`"
+}
+
+test "--start is needed exactly when a rule uses it" {
+  expect complaint("by card rotating from --start") == "give the card to rotate from, with --start"
+  expect complaint("by card rotating from --start", "x").starts_with("--start: card must be")
+  expect complaint("by card rotating from 4", "5").starts_with("--start was given")
+}
