@@ -72,3 +72,9 @@ pub fn Tokens.next_text(edit self, wanted: Str) -> Text {
   _ = @remaining.pop_front()
   text
 }
+
+// Adds quotes to a name or a value that would be misread without them.
+pub fn quote(text: Str) -> Text {
+  is_keyword = ["missing", "not", "--start"].any(keyword => text.equals_no_case_ascii(keyword))
+  if is_keyword or not text.char_list().all(is_in_word) { "\"{text}\"" } else { text }
+}
