@@ -9,7 +9,7 @@ import ./values { Value }
 pub data Call { row: Int, key: Text }
 
 // Two rows have the same value in a unique field.
-pub data Repeat { field: Field, first_row: Int, second_row: Int }
+pub data Repeat { first_row: Int, second_row: Int }
 
 pub spec fn all_differ(workers: [Worker], field: Field) -> Bool {
   every j in 0..workers.size {
@@ -27,7 +27,7 @@ pub fn find_repeat(workers: [Worker], field: Field) -> Repeat? {
     invariant every known, i in seen { 0 <= i < row and workers[i].value(field) == known }
 
     value = worker.value(field)
-    if seen.get(value) is some(first_row) { return Repeat { field, first_row, second_row: row } }
+    if seen.get(value) is some(first_row) { return Repeat { first_row, second_row: row } }
     seen[value] = row
   }
 

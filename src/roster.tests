@@ -1,0 +1,48 @@
+const rules = """
+  field card: unique number
+  field name: unique text
+  field hours: optional number
+  field skills: any of crane, winch
+  by card
+  """
+
+const headings = "card,name,hours,skills\n"
+
+fn roster_of(text: Str) -> Roster {
+  book = parse.rulebook(rules)
+  read(text, recipe.compile(book.fields, book.rules) catch _ { panic("those rules are valid") })
+}
+
+fn complaint(text: Str) -> (Int?, Text) {
+  _ = roster_of(text) catch problem { return (problem.line, problem.message) }
+  (none, "accepted")
+}
+
+test "a spreadsheet's export is read by its headings" {
+  text = "\u{feff}Skills,note, Card ,NAME,hours\r\n\"winch, Crane;\",x, 07 ,Li,\r\n,,,,\r\n"
+  [worker] = roster_of(text).workers else panic("there's one worker")
+  expect worker.values == Map.of_pairs([("card", :number(7)), ("name", :text("li"))])
+  expect worker.lists["skills"] == [:number(2), :number(1)]
+}
+
+test "a unique value can't be repeated in another spelling" {
+  expect complaint("{headings}7,Li,,\n\n007,Lin,,\n")
+    == (4, "card must be unique, but 7 is on line 2 too")
+  expect complaint("{headings}7,José,,\n8,JOSE,,\n")
+    == (3, `name must be unique, but "jose" is on line 2 too`)
+}
+
+test "a bad cell is never taken as missing" {
+  expect complaint("{headings}7,Li,n/a,\n")
+    == (2, `hours must be a whole number of up to 18 digits, not "n/a"`)
+  expect complaint("{headings}7,Li,,cran\n")
+    == (2, `skills must be one of crane, winch, not "cran"`)
+  expect complaint("{headings},Li,,\n") == (2, "card is empty, but isn't declared optional")
+  expect complaint("{headings}{each("7,Li", "7,Li,,,", "7,\"Li,,")}\n").0 == 2
+}
+
+test "each field needs exactly one column" {
+  expect complaint("") == (none, "no column is named card")
+  expect complaint("Card,{headings}") == (none, "more than one column is named card")
+  expect roster_of(headings).workers.is_empty()
+}
