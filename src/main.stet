@@ -3,8 +3,10 @@ import cli
 import io
 import system
 import ./instructions
+import ./listing
 import ./parse { Problem }
 import ./recipe { Recipe }
+import ./roster { Roster }
 import ./wording
 
 // Compiles a hiring hall's rules about who goes first into a sortable text key for each worker.
@@ -15,7 +17,14 @@ data Options {
 
 type Command =
   | recipe(rules: cli.File)  // print how to build a key
+  // print the workers in order, with their keys
+  | roster(rules: cli.File, roster: cli.File, Format)
 
+data Format {
+  csv: Bool,  // print CSV, with the key in the first column
+}
+
+Format is cli.Cli
 Options is cli.Cli { start as "--start VALUE", command as "COMMAND" }
 
 // The ways that a run can fail. Each one holds the message for the user.
@@ -38,9 +47,19 @@ fn load_recipe(file: cli.File, start: Text?) -> Recipe {
   }
 }
 
+fn load_roster(rules: cli.File, file: cli.File, start: Text?) -> Roster {
+  compiled = load_recipe(rules, start)
+  text = read_input(file)
+  roster.read(text, compiled) catch problem { fail refusal(file, problem) }
+}
+
 fn answer(options: Options) -> Text {
   match options.command {
     :recipe(rules) => instructions.of(load_recipe(rules, options.start))
+    :roster(rules, file, format) => {
+      hall = load_roster(rules, file, options.start)
+      if format.csv { listing.as_csv(hall) } else { listing.as_table(hall) }
+    }
   }
 }
 

@@ -1,11 +1,18 @@
 // These tests run the real main on a simulated machine.
+import csv
 import server/scenarios { CommandResult, run_command, start_command, write_file }
 
 const hall_rules: Str = embed "../examples/hall.rules"
+const hall_roster: Str = embed "../examples/roster.csv"
 const hall_recipe: Str = embed "../examples/recipe.txt"
 
 fn with_hall(scene: fn()) {
-  scenarios.run(main, autostart: false, files: [("rules", hall_rules)], scene)
+  scenarios.run(
+    main,
+    autostart: false,
+    files: [("rules", hall_rules), ("roster", hall_roster)],
+    scene,
+  )
 }
 
 fn refused(message: Str) -> CommandResult {
@@ -15,6 +22,53 @@ fn refused(message: Str) -> CommandResult {
 test "the example's recipe" with scenarios {
   with_hall(() => {
     expect run_command("recipe rules --start 400") == CommandResult { stdout: hall_recipe }
+  })
+}
+
+fn called_cards(start: Int) -> Text {
+  rows = csv.rows(run_command("roster rules roster --csv --start {start}").stdout, ',')
+  rows[1..].map(row => row[1]).join(" ")
+}
+
+test "the example's order, as the starting number rotates" with scenarios {
+  with_hall(() => {
+    registered = "90 63 7 31 58 12 44 219 204"
+    expect called_cards(400) == "{registered} 400 1001 377"
+    expect called_cards(401) == "{registered} 1001 377 400"
+    expect called_cards(each(-1, 377, 1002)) == "{registered} 377 400 1001"
+  })
+}
+
+test "the keyed roster keeps every column" with scenarios {
+  with_hall(() => {
+    write_file("rules", "field card: unique number\nby card descending")
+    write_file("roster", "card,note\n-1,\"a, b\"\n5,\n")
+    expect run_command("roster rules roster").stdout.lines() == [
+      "turn  card  note  dispatch_key",
+      "   1  5           K-498.994",
+      "   2  -1    a, b  K-501.001",
+    ]
+    expect run_command("roster rules roster --csv").stdout
+      == "dispatch_key,card,note\nK-498.994,5,\nK-501.001,-1,\"a, b\"\n"
+  })
+}
+
+test "a keyed roster keeps its cells as written, and can be keyed again" with scenarios {
+  with_hall(() => {
+    write_file("rules", "field name: unique text\nfield hours: number\nby hours\nby name")
+    write_file("roster", "name,hours\n=A1,+5\n't Hart,-5\n'=x,5\n-,5\n")
+    keyed = run_command("roster rules roster --csv").stdout
+    expect keyed.contains(",=A1,+5\n")
+    write_file("roster", keyed)
+    expect run_command("roster rules roster --csv") == CommandResult { stdout: keyed }
+  })
+}
+
+test "a bad roster prints nobody" with scenarios {
+  with_hall(() => {
+    write_file("roster", "{hall_roster}012,Pat,casual,,,\n")
+    expect run_command("roster rules roster --start 1")
+      == refused("roster:14: card must be unique, but 12 is on line 3 too")
   })
 }
 
