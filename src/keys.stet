@@ -119,6 +119,35 @@ pub fn build(compiled: Recipe, worker: Worker) -> Text {
   key
 }
 
+// `rule` is a position among the rules.
+pub data Decision { rule: Int, favors_first: Bool }
+
+// Finds the first part in which two workers' keys differ.
+pub fn decide(compiled: Recipe, a: Worker, b: Worker) -> Decision? {
+  claim if result is none { a.value(compiled.id_field) == b.value(compiled.id_field) }
+
+  // It's the first rule that separates the two, and it prefers the one who's said to go first.
+  claim if result is some(decision) {
+    if decision.favors_first {
+      decides(compiled.rules, decision.rule, a, b)
+    } else {
+      decides(compiled.rules, decision.rule, b, a)
+    }
+  }
+
+  for at, rule in compiled.rules {
+    invariant are_level(compiled.rules, at, a, b)
+
+    part_a = spell(encode_rule(rule, a))
+    part_b = spell(encode_rule(rule, b))
+    proof parts_show_preference(compiled.rules, at, a, b)
+    if part_a != part_b { return Decision { rule: at, favors_first: part_a < part_b } }
+  }
+
+  prove ties(compiled.rules[compiled.rules.size - 1], a, b)
+  none
+}
+
 // Sorting the keys as plain text gives exactly the order that the rules define.
 pub proof fn keys_sort_as_the_rules_say(compiled: Recipe, a: Worker, b: Worker) {
   claim key_of(compiled.rules, a).less(key_of(compiled.rules, b))

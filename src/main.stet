@@ -2,6 +2,7 @@
 import cli
 import io
 import system
+import ./explain
 import ./instructions
 import ./listing
 import ./parse { Problem }
@@ -16,9 +17,12 @@ data Options {
 }
 
 type Command =
-  | recipe(rules: cli.File)  // print how to build a key
+  // print how to build a key
+  | recipe(rules: cli.File)
   // print the workers in order, with their keys
   | roster(rules: cli.File, roster: cli.File, Format)
+  // print the rule that decides between two workers, named by the last rule's field
+  | why(rules: cli.File, roster: cli.File, one: cli.AnyText, other: cli.AnyText)
 
 data Format {
   csv: Bool,  // print CSV, with the key in the first column
@@ -59,6 +63,12 @@ fn answer(options: Options) -> Text {
     :roster(rules, file, format) => {
       hall = load_roster(rules, file, options.start)
       if format.csv { listing.as_csv(hall) } else { listing.as_table(hall) }
+    }
+    :why(rules, file, one, other) => {
+      hall = load_roster(rules, file, options.start)
+      explain.between(hall, one.text(), other.text()) catch mistake {
+        fail Failure.refused(mistake.message)
+      }
     }
   }
 }

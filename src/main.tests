@@ -5,6 +5,7 @@ import server/scenarios { CommandResult, run_command, start_command, write_file 
 const hall_rules: Str = embed "../examples/hall.rules"
 const hall_roster: Str = embed "../examples/roster.csv"
 const hall_recipe: Str = embed "../examples/recipe.txt"
+const hall_why: Str = embed "../examples/why.txt"
 
 fn with_hall(scene: fn()) {
   scenarios.run(
@@ -61,6 +62,38 @@ test "a keyed roster keeps its cells as written, and can be keyed again" with sc
     expect keyed.contains(",=A1,+5\n")
     write_file("roster", keyed)
     expect run_command("roster rules roster --csv") == CommandResult { stdout: keyed }
+  })
+}
+
+fn why(ids: Str) -> CommandResult { run_command("why rules roster --start 400 {ids}") }
+
+test "the deciding rule is the same whichever worker is named first" with scenarios {
+  with_hall(() => {
+    expect why(each("7 31", "31 007")) == CommandResult { stdout: hall_why }
+  })
+}
+
+test "rules that don't apply, and missing values, are shown as such" with scenarios {
+  with_hall(() => {
+    casuals = why("377 1001").stdout
+    expect casuals.starts_with("Tui Faleolo (card 1001) goes before Sam Ortiz (card 377).\nRule 6,")
+    expect casuals.count("doesn't apply") == 4
+    expect why("44 12").stdout.contains("32.50    (missing)  decides")
+  })
+}
+
+test "workers are named by the last rule's field" with scenarios {
+  with_hall(() => {
+    expect why("7 8") == refused("nobody on the roster has card 8")
+    expect why("7 07") == refused("7 and 07 are the same worker")
+    expect why("7 Li") == refused(`card must be a whole number of up to 18 digits, not "Li"`)
+
+    write_file("rules", "field name: unique text\nby name descending")
+    expect run_command("why rules roster li LIN").stdout.starts_with("Lin goes before Li.\n")
+
+    write_file("rules", "field id: unique number\nby id")
+    write_file("roster", "id\n-1\n-10\n")
+    expect run_command("why rules roster -1 -10").stdout.starts_with("id -10 goes before id -1.\n")
   })
 }
 

@@ -168,3 +168,17 @@ proof fn some_rule_decides(rules: [Rule], count: Int, a: Worker, b: Worker) {
     }
   }
 }
+
+proof fn parts_show_preference(rules: [Rule], at: Int, a: Worker, b: Worker) {
+  require is_settled(rules, at), are_level(rules, at, a, b)
+
+  spec part_a = spelled('-', rule_groups(rules[at], a))
+  spec part_b = spelled('-', rule_groups(rules[at], b))
+  claim if prefers(rules[at], a, b) { part_a.less(part_b) }
+  claim if prefers(rules[at], b, a) { part_b.less(part_a) }
+  claim if ties(rules[at], a, b) { part_a == part_b and are_level(rules, at + 1, a, b) }
+
+  if prefers(rules[at], a, b) { preference_is_kept(rules[at], a, b, [], []) }
+  if prefers(rules[at], b, a) { preference_is_kept(rules[at], b, a, [], []) }
+  if ties(rules[at], a, b) { tie_is_kept(rules, at, a, b) }
+}

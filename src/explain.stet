@@ -1,0 +1,88 @@
+// Shows which rule decides between two workers, and the ties that led to it.
+import printf
+import unicode
+import ./fields { Mistake }
+import ./instructions { digits }
+import ./keys
+import ./order { Rule, Worker }
+import ./roster { Roster, is_named }
+import ./wording
+
+fn find_row(hall: Roster, id: Str) -> Int {
+  field = hall.compiled.id_field
+  wanted = field.read(unicode.trim(id))
+  hall.workers.find_where(worker => worker.value(field) == wanted)
+    else fail Mistake { message: "nobody on the roster has {field.name} {id}" }
+}
+
+fn cell_under(hall: Roster, row: Int, name: Str) -> Text? {
+  position = try hall.header.find_where(heading => is_named(heading, name))
+  cell = unicode.trim(hall.rows[row].cells[position])
+  if cell.is_empty() { none } else { cell }
+}
+
+fn short_label(hall: Roster, row: Int) -> Text {
+  field = hall.compiled.id_field
+  id = cell_under(hall, row, field.name) else panic("a unique field is required")
+  "{field.name} {id}"
+}
+
+fn full_label(hall: Roster, row: Int) -> Text {
+  name = cell_under(hall, row, "name") else return short_label(hall, row)
+  if is_named(hall.compiled.id_field.name, "name") { return name }
+  "{name} ({short_label(hall, row)})"
+}
+
+// What a rule sees of a worker.
+fn evidence(rule: Rule, worker: Worker) -> Text {
+  match rule.ordering {
+    :by(sorting) => sorting.field.show(worker.value(sorting.field) else return "(missing)")
+    :put(_, condition) => if worker.meets(condition) { "yes" } else { "no" }
+  }
+}
+
+// The last of these rules is the one that decides.
+fn steps_table(rules: [Rule], ahead: Worker, behind: Worker, labels: [Text]) -> Text {
+  var lines: List<List<Text>> = [["", "rule", labels[0], labels[1], "outcome"]]
+  for index, rule in rules {
+    var line: List<Text> = ["{index + 1}", wording.of_rule(rule)]
+    if rule.applies_to(ahead) and rule.applies_to(behind) {
+      outcome = if index == rules.size - 1 { "decides" } else { "tied" }
+      line.append([evidence(rule, ahead), evidence(rule, behind), outcome])
+    } else {
+      line.append(["", "", "doesn't apply"])
+    }
+
+    lines.push(line)
+  }
+
+  unicode.format_table(lines, [:right])
+}
+
+pub fn between(hall: Roster, one_id: Str, other_id: Str) -> Text {
+  one = find_row(hall, one_id)
+  other = find_row(hall, other_id)
+  if one == other {
+    fail Mistake { message: "{one_id} and {other_id} are the same worker" }
+  }
+
+  decision = keys.decide(hall.compiled, hall.workers[one], hall.workers[other])
+    else panic("two workers on a roster are never tied")
+  (first, second) = if decision.favors_first { (one, other) } else { (other, one) }
+  ahead = hall.workers[first]
+  behind = hall.workers[second]
+  labels = [short_label(hall, first), short_label(hall, second)]
+  rule = hall.compiled.rules[decision.rule]
+
+  verdict = "{full_label(hall, first)} goes before {full_label(hall, second)}."
+  reason = "Rule {decision.rule + 1}, on line {rule.line}, decides: {wording.of_rule(rule)}"
+  steps = steps_table(hall.compiled.rules[..decision.rule + 1], ahead, behind, labels)
+  key_lines: List<List<Text>> = [
+    ["", "part {decision.rule + 1}", "whole key"],
+    [labels[0], digits(keys.encode_rule(rule, ahead)), keys.build(hall.compiled, ahead)],
+    [labels[1], digits(keys.encode_rule(rule, behind)), keys.build(hall.compiled, behind)],
+  ]
+
+  summary = [verdict, reason].map(line => printf.replace_control_chars(line)).join("\n")
+  "{summary}\n\n{steps}\n{unicode.format_table(key_lines, [])}"
+}
