@@ -18,3 +18,18 @@
    agrees with their keys.
 5. Following the printed recipe by hand gives the printed key.
 6. A value that can't be read exactly is refused, and never rounded, guessed or taken as missing.
+
+## Other rules that a user would notice
+- A text is compared as a whole, by its UTF-8 bytes once it's normalized, and not by surname or by
+  any language's alphabet. So Li comes before Li Na, and that before Lin.
+- Values that read alike aren't unique: 7 and 007, or José and JOSE.
+- Only an empty cell is missing. A missing value meets none of `<`, `<=`, `>` and `>=`, but does
+  meet `is not 5`. Its place doesn't change with `descending` or `rotating`.
+- `is not A or B` means neither.
+- Nobody has to hold the starting number. A descending rotation runs down from it.
+- `--start` is refused if no rule uses it, and has no default, so a stale one is never used.
+- Keywords, fields, choices and column headings match in either case. Spaces around a cell, and
+  blank rows, are ignored.
+- One bad row refuses the whole roster, and only the first mistake is reported.
+- The keyed roster keeps undeclared columns, but replaces one named `dispatch_key`. Its CSV has each
+  cell as it was written, even one that a spreadsheet would run as a formula.
