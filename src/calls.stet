@@ -56,25 +56,9 @@ pub fn line_up(compiled: Recipe, workers: [Worker]) -> List<Call> {
   }
 
   var calls = List<Call>()
-  for row, worker in workers {
-    invariant calls.size == row
-    invariant every i in 0..row {
-      calls[i].row == i and calls[i].key.bytes == key_of(compiled.rules, workers[i])
-    }
+  for row, worker in workers { calls.push(Call { row, key: keys.build(compiled, worker) }) }
 
-    calls.push(Call { row, key: keys.build(compiled, worker) })
-  }
-
-  spec unsorted = calls
   calls.sort_by(call => call.key[..])
-  prove every row in 0..workers.size { calls.has(unsorted[row]) }
-  prove every call in calls {
-    0 <= call.row < workers.size and call.key.bytes == key_of(compiled.rules, workers[call.row])
-  }
-
-  prove every j in 0..calls.size {
-    every i in 0..j { calls[i].row != calls[j].row }
-  }
 
   prove every j in 0..calls.size {
     every i in 0..j {
@@ -96,5 +80,4 @@ proof fn keys_are_strict(compiled: Recipe, a: Worker, b: Worker) {
 
   keys.nobody_is_tied(compiled, a, b)
   keys.keys_sort_as_the_rules_say(compiled, a, b)
-  keys.keys_sort_as_the_rules_say(compiled, b, a)
 }

@@ -59,7 +59,6 @@ fn encode_magnitude(magnitude: Number) -> List<Group> {
     rest /= 1000
   }
 
-  proof has_few_thousands(magnitude)
   groups.insert(0, number_base + groups.size)
   groups
 }

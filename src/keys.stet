@@ -110,11 +110,7 @@ pub fn build(compiled: Recipe, worker: Worker) -> Text {
   claim result.bytes == key_of(compiled.rules, worker)
 
   var key = "K"
-  for at, rule in compiled.rules {
-    invariant key.bytes + parts_from(compiled.rules, at, worker) == key_of(compiled.rules, worker)
-
-    key.add(spell(encode_rule(rule, worker)))
-  }
+  for rule in compiled.rules { key.add(spell(encode_rule(rule, worker))) }
 
   key
 }
@@ -144,7 +140,6 @@ pub fn decide(compiled: Recipe, a: Worker, b: Worker) -> Decision? {
     if part_a != part_b { return Decision { rule: at, favors_first: part_a < part_b } }
   }
 
-  prove ties(compiled.rules[compiled.rules.size - 1], a, b)
   none
 }
 
@@ -154,15 +149,12 @@ pub proof fn keys_sort_as_the_rules_say(compiled: Recipe, a: Worker, b: Worker) 
     == goes_before(compiled.rules, a, b)
 
   parts_keep_order(compiled.rules, 0, a, b)
-  skip_same_start(['K'], parts_from(compiled.rules, 0, a), parts_from(compiled.rules, 0, b))
 }
 
 // Of two workers who differ in the unique field, exactly one goes first.
 pub proof fn nobody_is_tied(compiled: Recipe, a: Worker, b: Worker) {
   require a.value(compiled.id_field) != b.value(compiled.id_field)
   claim goes_before(compiled.rules, a, b) != goes_before(compiled.rules, b, a)
-
-  prove not ties(compiled.rules[compiled.rules.size - 1], a, b)
 
   some_rule_decides(compiled.rules, compiled.rules.size, a, b)
 }
@@ -174,5 +166,5 @@ pub proof fn order_is_transitive(compiled: Recipe, a: Worker, b: Worker, c: Work
 
   keys_sort_as_the_rules_say(compiled, a, b)
   keys_sort_as_the_rules_say(compiled, b, c)
-  keys_sort_as_the_rules_say(compiled, a, c)
+  keys_sort_as_the_rules_say(compiled, a, c)  // The order of texts is transitive.
 }

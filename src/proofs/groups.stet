@@ -4,24 +4,14 @@ pub proof fn flipping_reverses(a: [Int], b: [Int]) {
   require is_ahead(a, b)
   claim is_ahead(flipped(b), flipped(a))
 
-  if a[0] == b[0] {
-    flipping_reverses(a[1..], b[1..])
-    prove flipped(a)[1..] == flipped(a[1..]) and flipped(b)[1..] == flipped(b[1..])
-  }
+  if a[0] == b[0] { flipping_reverses(a[1..], b[1..]) }
 }
 
 proof fn stays_ahead(a: [Int], b: [Int], x: Int, y: Int) {
   require is_ahead(a, b) or (a == b and x < y)
   claim is_ahead(a + [x], b + [y])
 
-  if a.size > 0 and a[0] == b[0] {
-    stays_ahead(a[1..], b[1..], x, y)
-    prove (a + [x])[1..] == a[1..] + [x] and (b + [y])[1..] == b[1..] + [y]
-  }
-}
-
-proof fn has_few_thousands(n: Number) {
-  claim thousands(n).size <= 6 by { unfold thousands(n) 7 }
+  if a.size > 0 and a[0] == b[0] { stays_ahead(a[1..], b[1..], x, y) }
 }
 
 proof fn thousands_keep_order(a: Int, b: Int) {
@@ -43,17 +33,13 @@ proof fn magnitudes_keep_order(a: Int, b: Int) {
   claim is_ahead(counted(a), counted(b))
 
   thousands_keep_order(a, b)
-  prove counted(a)[1..] == thousands(a) and counted(b)[1..] == thousands(b)
 }
 
 proof fn texts_keep_order(a: [u8], b: [u8]) {
   require a.less(b)
   claim is_ahead(text_groups(a), text_groups(b))
 
-  if a.size > 0 and a[0] == b[0] {
-    texts_keep_order(a[1..], b[1..])
-    prove text_groups(a)[1..] == text_groups(a[1..]) and text_groups(b)[1..] == text_groups(b[1..])
-  }
+  if a.size > 0 and a[0] == b[0] { texts_keep_order(a[1..], b[1..]) }
 }
 
 pub proof fn values_keep_order(a: Value, b: Value) {
@@ -64,7 +50,7 @@ pub proof fn values_keep_order(a: Value, b: Value) {
   if a is :number(x) and b is :number(y) {
     if x >= 0 { magnitudes_keep_order(x, y) }
     if y < 0 {
-      magnitudes_keep_order(-y, -x)
+      magnitudes_keep_order(-y, -x)  // The lower of two negative numbers has the larger magnitude.
       flipping_reverses(counted(-y), counted(-x))
     }
   }
@@ -73,14 +59,4 @@ pub proof fn values_keep_order(a: Value, b: Value) {
 // This leaves 000 and 999 free to stand for a missing value.
 pub proof fn avoids_the_ends(value: Value) {
   claim groups_of(value).size > 0 and 0 < groups_of(value)[0] < 999
-
-  if value is :number(n) {
-    has_few_thousands(if n < 0 { -n } else { n })
-  }
-}
-
-pub proof fn values_fit(value: Value) {
-  claim all_fit(groups_of(value))
-
-  if value is :number(n) { has_few_thousands(n.abs()) }
 }

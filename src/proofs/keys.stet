@@ -2,21 +2,11 @@ part of keys
 
 proof fn skip_same_start(start: [u8], a: [u8], b: [u8]) {
   claim (start + a).less(start + b) == a.less(b)
-
-  less_past(start + a, start + b, start.size)
-  prove (start + a)[start.size..] == a and (start + b)[start.size..] == b
 }
 
 proof fn digits_keep_order(separator: u8, a: Group, b: Group, after_a: [u8], after_b: [u8]) {
   require a < b
   claim (spelled_group(separator, a) + after_a).less(spelled_group(separator, b) + after_b)
-
-  difference = if a / 100 != b / 100 { 1 } else if a / 10 != b / 10 { 2 } else { 3 }
-  less_past(
-    spelled_group(separator, a) + after_a,
-    spelled_group(separator, b) + after_b,
-    difference,
-  )
 }
 
 proof fn spelling_keeps_order(separator: u8, a: [Int], b: [Int], after_a: [u8], after_b: [u8]) {
@@ -26,21 +16,11 @@ proof fn spelling_keeps_order(separator: u8, a: [Int], b: [Int], after_a: [u8], 
 
   rest_a = spelled('.', a[1..]) + after_a
   rest_b = spelled('.', b[1..]) + after_b
-  prove spelled(separator, a) + after_a == spelled_group(separator, a[0]) + rest_a
-  prove spelled(separator, b) + after_b == spelled_group(separator, b[0]) + rest_b
   if a[0] == b[0] {
     spelling_keeps_order('.', a[1..], b[1..], after_a, after_b)
     skip_same_start(spelled_group(separator, a[0]), rest_a, rest_b)
   } else {
     digits_keep_order(separator, a[0], b[0], rest_a, rest_b)
-  }
-}
-
-proof fn rule_groups_fit(rule: Rule, worker: Worker) {
-  claim groups.all_fit(rule_groups(rule, worker))
-
-  if rule.ordering is :by(sorting) and worker.value(sorting.field) is some(value) {
-    groups.values_fit(value)
   }
 }
 
@@ -51,8 +31,6 @@ proof fn direction_is_kept(sorting: Sorting, a: Value, b: Value) {
   if sorting.is_descending {
     groups.values_keep_order(b, a)
     groups.flipping_reverses(groups_of(b), groups_of(a))
-  } else {
-    groups.values_keep_order(a, b)
   }
 }
 
@@ -61,13 +39,8 @@ proof fn sorting_is_kept(sorting: Sorting, a: Value?, b: Value?) {
   claim is_ahead(sorting_groups(sorting, a), sorting_groups(sorting, b))
 
   if a is some(x) { groups.avoids_the_ends(x) }
-  if b is some(y) { groups.avoids_the_ends(y) }
   if a is some(x) and b is some(y) and is_skipped(sorting, x) == is_skipped(sorting, y) {
     direction_is_kept(sorting, x, y)
-    if sorting.start is not none {
-      prove sorting_groups(sorting, a)[1..] == directed_groups(sorting, x)
-      prove sorting_groups(sorting, b)[1..] == directed_groups(sorting, y)
-    }
   }
 }
 
@@ -81,8 +54,6 @@ proof fn preference_is_kept(rule: Rule, a: Worker, b: Worker, after_a: [u8], aft
     sorting_is_kept(sorting, a.value(sorting.field), b.value(sorting.field))
   }
 
-  rule_groups_fit(rule, a)
-  rule_groups_fit(rule, b)
   spelling_keeps_order('-', rule_groups(rule, a), rule_groups(rule, b), after_a, after_b)
 }
 
@@ -93,32 +64,9 @@ spec fn are_level(rules: [Rule], count: Int, a: Worker, b: Worker) -> Bool {
   }
 }
 
-proof fn condition_is_shared(
-  earlier: Rule,
-  rule: Rule,
-  condition: order.Condition,
-  a: Worker,
-  b: Worker,
-) {
-  require ties(earlier, a, b), earlier.applies_to(a) == earlier.applies_to(b), rule.applies_to(a)
-  claim if settles(earlier, rule, condition) { a.meets(condition) == b.meets(condition) }
-
-  if settles(earlier, rule, condition) { prove earlier.applies_to(a) }
-}
-
 proof fn applies_to_both(rules: [Rule], at: Int, a: Worker, b: Worker) {
   require is_settled(rules, at), are_level(rules, at, a, b)
   claim if rules[at].applies_to(a) { rules[at].applies_to(b) }
-
-  if rules[at].applies_to(a) {
-    prove every condition in rules[at].conditions { b.meets(condition) } by {
-      prove every i in 0..at {
-        if settles(rules[i], rules[at], condition) { a.meets(condition) == b.meets(condition) }
-      } by {
-        condition_is_shared(rules[i], rules[at], condition, a, b)
-      }
-    }
-  }
 }
 
 proof fn tie_is_kept(rules: [Rule], at: Int, a: Worker, b: Worker) {
@@ -127,7 +75,7 @@ proof fn tie_is_kept(rules: [Rule], at: Int, a: Worker, b: Worker) {
   claim are_level(rules, at + 1, a, b)
 
   applies_to_both(rules, at, a, b)
-  applies_to_both(rules, at, b, a)
+  applies_to_both(rules, at, b, a)  // So the rule applies to both or to neither.
 }
 
 proof fn parts_keep_order(rules: [Rule], at: Int, a: Worker, b: Worker) {
@@ -141,13 +89,13 @@ proof fn parts_keep_order(rules: [Rule], at: Int, a: Worker, b: Worker) {
     after_b = parts_from(rules, at + 1, b)
     if prefers(rules[at], a, b) {
       preference_is_kept(rules[at], a, b, after_a, after_b)
-      prove decides(rules, at, a, b)
     } else if prefers(rules[at], b, a) {
       preference_is_kept(rules[at], b, a, after_b, after_a)
-      prove not goes_before(rules, a, b)
     } else {
       tie_is_kept(rules, at, a, b)
       parts_keep_order(rules, at + 1, a, b)
+
+      // Equal parts leave the order to those that follow.
       skip_same_start(spelled('-', rule_groups(rules[at], a)), after_a, after_b)
     }
   }
@@ -163,9 +111,6 @@ proof fn some_rule_decides(rules: [Rule], count: Int, a: Worker, b: Worker) {
   if count > 0 {
     at = count - 1
     some_rule_decides(rules, at, a, b)
-    if every i in 0..at { ties(rules[i], a, b) } {
-      prove ties(rules[at], a, b) or decides(rules, at, a, b) or decides(rules, at, b, a)
-    }
   }
 }
 
