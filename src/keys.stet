@@ -5,7 +5,9 @@
 // punctuation, follows some language's alphabet, or compares runs of digits as numbers. The K stops
 // a spreadsheet from taking a key for a number or a date.
 import ./groups { Group, flipped, groups_of, is_ahead }
-import ./order { Rule, Sorting, Worker, decides, goes_before, is_skipped, prefers, ties }
+import ./order {
+  Rule, Sorting, Worker, applies, decides, goes_before, holds, is_skipped, prefers, ties,
+}
 import ./recipe { Recipe, is_settled, settles }
 import ./values { Value }
 
@@ -28,11 +30,11 @@ spec fn sorting_groups(sorting: Sorting, value: Value?) -> [Int] {
 }
 
 spec fn rule_groups(rule: Rule, worker: Worker) -> [Int] {
-  if not rule.applies_to(worker) { return [not_applicable] }
+  if not applies(rule, worker) { return [not_applicable] }
   match rule.ordering {
     :by(sorting) => sorting_groups(sorting, worker.value(sorting.field))
     :put(place, condition) => [
-      if worker.meets(condition) == (place is :first) { early } else { late },
+      if holds(condition, worker) == (place is :first) { early } else { late },
     ]
   }
 }

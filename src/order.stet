@@ -46,11 +46,40 @@ fn Worker.passes(self, field: Field, test: Test) -> Bool {
 }
 
 pub fn Worker.meets(self, condition: Condition) -> Bool {
+  claim result == holds(condition, self)
+
   @passes(condition.field, condition.test) != condition.is_negated
 }
 
 pub fn Rule.applies_to(self, worker: Worker) -> Bool {
+  claim result == applies(self, worker)
+
   @conditions.all(condition => worker.meets(condition))
+}
+
+// What a condition means. It mustn't call `meets`, or a slip there would change the order too.
+pub spec fn holds(condition: Condition, worker: Worker) -> Bool {
+  value = worker.values.get(condition.field.name)
+  list = worker.lists.get(condition.field.name)
+  match (condition.test, condition.is_negated) {
+    (:among(wanted), false) => any each in wanted { value == each }
+    (:among(unwanted), true) => every each in unwanted { value != each }
+    (:has(item), false) => list is some(items) and any each in items { each == item }
+    (:has(item), true) => not (list is some(items) and any each in items { each == item })
+    (:under(limit, or_equal, or_missing), is_negated) => {
+      known = value else return or_missing != is_negated
+      match (or_equal, is_negated) {
+        (false, false) => is_lower(known, limit)
+        (true, false) => not is_lower(limit, known)
+        (false, true) => is_lower(limit, known) or known == limit
+        (true, true) => is_lower(limit, known)
+      }
+    }
+  }
+}
+
+pub spec fn applies(rule: Rule, worker: Worker) -> Bool {
+  every condition in rule.conditions { holds(condition, worker) }
 }
 
 pub spec fn runs_before(sorting: Sorting, a: Value, b: Value) -> Bool {
@@ -77,11 +106,11 @@ pub spec fn sorts_before(sorting: Sorting, a: Value?, b: Value?) -> Bool {
 
 // A rule has a say only between two workers who both meet its conditions.
 pub spec fn prefers(rule: Rule, a: Worker, b: Worker) -> Bool {
-  if not (rule.applies_to(a) and rule.applies_to(b)) { return false }
+  if not (applies(rule, a) and applies(rule, b)) { return false }
   match rule.ordering {
     :by(sorting) => sorts_before(sorting, a.value(sorting.field), b.value(sorting.field))
-    :put(:first, condition) => a.meets(condition) and not b.meets(condition)
-    :put(:last, condition) => b.meets(condition) and not a.meets(condition)
+    :put(:first, condition) => holds(condition, a) and not holds(condition, b)
+    :put(:last, condition) => holds(condition, b) and not holds(condition, a)
   }
 }
 

@@ -60,13 +60,13 @@ proof fn preference_is_kept(rule: Rule, a: Worker, b: Worker, after_a: [u8], aft
 // The first `count` rules leave the two tied, and each of those applies to both or to neither.
 spec fn are_level(rules: [Rule], count: Int, a: Worker, b: Worker) -> Bool {
   0 <= count <= rules.size and every i in 0..count {
-    ties(rules[i], a, b) and rules[i].applies_to(a) == rules[i].applies_to(b)
+    ties(rules[i], a, b) and applies(rules[i], a) == applies(rules[i], b)
   }
 }
 
 proof fn applies_to_both(rules: [Rule], at: Int, a: Worker, b: Worker) {
   require is_settled(rules, at), are_level(rules, at, a, b)
-  claim if rules[at].applies_to(a) { rules[at].applies_to(b) }
+  claim if applies(rules[at], a) { applies(rules[at], b) }
 }
 
 proof fn tie_is_kept(rules: [Rule], at: Int, a: Worker, b: Worker) {
