@@ -1,5 +1,6 @@
 // Reads a rules file, which has one field or one rule on each line. README.md has the grammar.
 import text_search
+import ./conditions { Comparison, among, comparing }
 import ./fields { Decimals, Field, Kind, Mistake, Presence }
 import ./order { Condition, Ordering, Place, Rule, Sorting }
 import ./tokens { Tokens }
@@ -91,32 +92,20 @@ fn demand_optional(field: Field) {
   }
 }
 
-fn parse_alternatives(edit line: Tokens, field: Field) -> List<Value?> {
-  var wanted = List<Value>(), wants_missing = false
+// Reads what follows `is`.
+fn parse_alternatives(edit line: Tokens, field: Field) -> Condition {
+  is_negated = line.eat("not")
+  var listed = List<Value>(), or_missing = false
   loop {
     if line.eat("missing") {
       demand_optional(field)
-      wants_missing = true
+      or_missing = true
     } else {
-      wanted.push_unique(field.read(line.next_text("a value")))
+      listed.push(field.read(line.next_text("a value")))
     }
 
-    if not line.eat("or") { break }
+    if not line.eat("or") { return among(field, listed, or_missing, is_negated) }
   }
-
-  // One order, so that `A or B` and `B or A` are the same test.
-  wanted.sort_with((a, b) => a.is_below(b))
-  var alternatives: List<Value?> = wanted.map(value => some(value))
-  if wants_missing { alternatives.push(none) }
-  alternatives
-}
-
-// `>=` is held as the opposite of `<`, and `>` as the opposite of `<=`.
-table Comparison | sign: Str | or_equal: Bool | is_negated: Bool {
-  less           | "<"       | false          | false
-  at_most        | "<="      | true           | false
-  at_least       | ">="      | false          | true
-  greater        | ">"       | true           | true
 }
 
 fn Parser.condition(self, edit line: Tokens) -> Condition {
@@ -127,19 +116,12 @@ fn Parser.condition(self, edit line: Tokens) -> Condition {
     return Condition { field, test: :has(field.read(line.next_text("a value"))), is_negated }
   }
 
-  if line.eat("is") {
-    is_negated = line.eat("not")
-    return Condition { field, test: :among(parse_alternatives(edit line, field)), is_negated }
-  }
+  if line.eat("is") { return parse_alternatives(edit line, field) }
 
   for comparison in Comparison.all {
-    if not line.eat(comparison.sign) { continue }
-    limit = field.read(line.next_text("a value"))
-    is_negated = comparison.is_negated
-
-    // A missing value meets no comparison, so it has to pass a test that will be negated.
-    or_missing = is_negated and field.presence is :optional
-    return Condition { field, test: :under(limit, comparison.or_equal, or_missing), is_negated }
+    if line.eat(comparison.sign) {
+      return comparing(field, comparison, field.read(line.next_text("a value")))
+    }
   }
 
   fail line.expected("`is`, `is not`, `<`, `<=`, `>` or `>=`")
