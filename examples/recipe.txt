@@ -1,6 +1,14 @@
 A key is the letter K, and then a dash and a part for each rule.
 A part is made of three-digit groups, with dots between them.
 
+Columns
+  card is a number.
+  name is a text.
+  class is one of these choices, from lowest to highest: A, B, casual.
+  hours is a number.
+  skills is a list of choices, with semicolons or commas between them.
+  registered is a date.
+
 Rule 1: by class
   Write 501.001 for A, 501.002 for B, 501.003 for casual.
 
@@ -34,6 +42,10 @@ Rule 7: by name
 Rule 8: by card
   Write card as a NUMBER.
 
+IF       Only an empty cell is missing, and it meets none of <, <=, > and >=.
+         Whoever doesn't meet "is A or B" meets "is not A or B".
+         An earlier date is lower. Texts compare by their groups as TEXT, from the left.
+         A choice may be in either case, and spaces around it don't count.
 NUMBER   Split its digits into groups of three from the right, and pad the first with
          zeros. Before them, write 500 plus the count of groups. Zero has no groups.
          A negative number is the positive one, FLIPPED.

@@ -73,8 +73,24 @@ fn rule_steps(rule: Rule) -> List<Text> {
   steps
 }
 
+fn column_line(field: Field) -> Text {
+  kind: Text = match field.kind {
+    :number(_) => "a number"
+    :date => "a date"
+    :text => "a text"
+    :one_of(choices) => "one of these choices, from lowest to highest: {choices.join(", ")}"
+    :any_of(_) => "a list of choices, with semicolons or commas between them"
+  }
+
+  "{field.name} is {kind}."
+}
+
 fn glossary() -> Text {
   """
+    IF       Only an empty cell is missing, and it meets none of <, <=, > and >=.
+             Whoever doesn't meet "is A or B" meets "is not A or B".
+             An earlier date is lower. Texts compare by their groups as TEXT, from the left.
+             A choice may be in either case, and spaces around it don't count.
     NUMBER   Split its digits into groups of three from the right, and pad the first with
              zeros. Before them, write {number_base} plus the count of groups. Zero has no groups.
              A negative number is the positive one, FLIPPED.
@@ -92,7 +108,11 @@ pub fn of(compiled: Recipe) -> Text {
     "A key is the letter K, and then a dash and a part for each rule.",
     "A part is made of three-digit groups, with dots between them.",
     "",
+    "Columns",
   ]
+
+  for field in compiled.fields { lines.push("  {column_line(field)}") }
+  lines.push("")
 
   for index, rule in compiled.rules {
     lines.push("Rule {index + 1}: {wording.of_rule(rule)}")

@@ -1,6 +1,7 @@
 // These tests run the real main on a simulated machine.
 import csv
 import server/scenarios { CommandResult, run_command, start_command, write_file }
+import ./clerk { Clerk }
 
 const hall_rules: Str = embed "../examples/hall.rules"
 const hall_roster: Str = embed "../examples/roster.csv"
@@ -23,6 +24,23 @@ fn refused(message: Str) -> CommandResult {
 test "the example's recipe" with scenarios {
   with_hall(() => {
     expect run_command("recipe rules --start 400") == CommandResult { stdout: hall_recipe }
+  })
+}
+
+fn check_by_hand(options: Str = "") {
+  printed = run_command("recipe rules {options}").stdout
+  Clerk(printed).check_keys(run_command("roster rules roster --csv {options}").stdout)
+}
+
+test "the example's recipe gives the example's keys" with scenarios {
+  with_hall(() => check_by_hand("--start 400"))
+}
+
+test "the recipe says how choices rank, even if no rule orders by them" with scenarios {
+  with_hall(() => {
+    class = "field class: one of {each("A, B, casual", "B, casual, A")}"
+    write_file("rules", "field card: unique number\n{class}\nfirst if class < casual\nby card")
+    check_by_hand()
   })
 }
 

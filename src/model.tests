@@ -1,6 +1,7 @@
 // Goes from the text of generated rules and rosters to what's printed, and compares that with a
 // plain model of the order. This covers the parsing and printing on either side of the proofs.
 import csv
+import ./clerk { Clerk }
 import ./explain
 import ./instructions
 import ./listing
@@ -179,82 +180,7 @@ test "the order and the deciding rules match the model" (drafts: List<Step>, dra
   }
 }
 
-// The rest is a clerk, who builds keys from the printed recipe alone, and never sees the rules.
-
-fn flipped(groups: [Int]) -> List<Int> { groups.map(group => 999 - group) }
-
-fn groups_in(digits: Str) -> List<Int> {
-  digits.trim_suffix(".").split('.').map(group => group.to_int() else panic("not a group"))
-}
-
-fn as_number(number: Int) -> List<Int> {
-  if number < 0 { return flipped(as_number(-number)) }
-  if number == 0 { return [500] }
-  groups = groups_in(number.with_commas().replace(",", "."))
-  [500 + groups.size] + groups
-}
-
-fn Person.fits(self, clause: Str) -> Bool {
-  if Question.all.first_where(question => question.text == clause) is some(question) {
-    return @answers(question)
-  }
-
-  [name, sign, start] = clause.words().list() else panic("not a comparison")
-  column = Column.from_name(name) else panic("not a column")
-  expect start.trim_chars("\"").equals_no_case_ascii(column.start)
-  rank = @rank(column) else panic("missing values were dealt with first")
-  if sign == ">=" { rank >= column.start_rank } else { rank <= column.start_rank }
-}
-
-fn Person.written(self, instruction: Str) -> List<Int> {
-  match instruction {
-    "card as a NUMBER" => as_number(@card)
-    "hours times 10 as a NUMBER" => as_number(@hours.tenths else panic("no hours to write"))
-    "name as TEXT" => @name.plain.bytes.map(byte => 100 + Int(byte)) + [1]
-    else => {
-      if instruction.strip_suffix(", FLIPPED") is some(rest) { return flipped(@written(rest)) }
-      (choice, otherwise) = instruction.cut_text(", and otherwise ")
-      if otherwise is some(other) {
-        (digits, some(clause)) = choice.cut_text(" if ") else panic("no condition")
-        return groups_in(if @fits(clause) { digits } else { other.trim_prefix("with ") })
-      }
-
-      code = instruction.split_text(", ").first_where(entry => entry.ends_with(" {@class.name}"))
-        else panic("not an instruction")
-      groups_in(code.cut(' ').0)
-    }
-  }
-}
-
-fn Person.part_by_hand(self, lines: [Str]) -> List<Int> {
-  var part = List<Int>()
-  for indented in lines {
-    line = indented.trim().trim_suffix(".")
-    (sentence, whole_part) = line.cut_text(" the part is just ")
-    if whole_part is some(digits) {
-      goes_on = match sentence.strip_prefix("Go on only if ") {
-        some(rest) => rest.trim_suffix(". Otherwise").split_text(" and ").all(each => @fits(each))
-        none => not @fits(sentence.trim_prefix("If ").trim_suffix(","))
-      }
-
-      if not goes_on { return groups_in(digits) }
-    } else {
-      part.append(@written(line.trim_prefix("Begin with ").trim_prefix("Write ")))
-    }
-  }
-
-  part
-}
-
 test "following the printed recipe gives the printed key" (drafts: List<Step>, person: Person) {
   hall = hall_of(mended(drafts), Map.of_pairs([("{person.card}", person)]))
-  printed = instructions.of(hall.compiled)
-  var key = "K"
-  for paragraph in printed.split_text("\n\n") {
-    if not paragraph.starts_with("Rule ") { continue }
-    part = person.part_by_hand(paragraph.lines()[1..])
-    key += "-{part.map(group => group.zero_pad(3)).join(".")}"
-  }
-
-  expect csv.rows(listing.as_csv(hall), ',')[1][0] == key
+  Clerk(instructions.of(hall.compiled)).check_keys(listing.as_csv(hall))
 }
