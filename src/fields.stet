@@ -22,11 +22,11 @@ pub data Field { name: Text, kind: Kind, presence: Presence = :required }
 pub data Mistake { message: Text }
 
 // Drops the differences that shouldn't change anyone's turn: case, accents, spacing and invisible
-// characters.
+// characters. `fold` alone would leave the capitals of some alphabets as they are.
 pub fn normalize(text: Str) -> Text {
   var visible = ""
   for char in text.chars {
-    if not unicode.is_default_ignorable(char) { visible.push_char(char) }
+    if not unicode.is_default_ignorable(char) { visible.push_char(unicode.lower_char(char)) }
   }
 
   unicode.words(text_search.fold(visible)).join(" ")

@@ -28,6 +28,16 @@ test "a name's case, accents and spacing don't count" {
   expect field_of(:text).read(typed) == :text("jose o'neil")
 }
 
+test "case doesn't count in any alphabet" {
+  expect normalize("Ꞌ ᏣᎳᎩ") == normalize("ꞌ ꮳꮃꭹ")
+  for code in 0..0x20000 {
+    char = Char.of(u32(code)) else continue
+    if unicode.is_upper(char) {
+      expect normalize("{char}") == normalize(unicode.lower("{char}"))
+    }
+  }
+}
+
 test "a choice ranks as it's listed" {
   class = field_of(:one_of(["steady", "A", "casual"]))
   expect class.read("a") == :number(2)
