@@ -5,7 +5,7 @@ import unicode
 
 type Kind = number | date | text | ranked(List<Text>) | list
 
-pub type Clerk { kinds: Map<Text, Kind>, rules: List<List<Text>> }
+pub type Clerk { kinds: Map<Text, Kind>, rules: List<List<Text>>, spellings: Map<Char, Text> }
 
 // A worker's cells, as they were typed, by their headings.
 type Cells = Map<Text, Text>
@@ -16,14 +16,21 @@ const conventions: List<Text> = [
   "A part is made of three-digit groups, with dots between them.",
   "Only an empty cell is missing, and it meets none of <, <=, > and >=.",
   `Whoever doesn't meet "is A or B" meets "is not A or B".`,
-  "An earlier date is lower. Texts compare by their groups as TEXT, from the left.",
+  "An earlier date is lower.",
   "A choice may be in either case, and spaces around it don't count.",
   "Split its digits into groups of three from the right, and pad the first with zeros.",
   "Before them, write 500 plus the count of groups. Zero has no groups.",
   "A negative number is the positive one, FLIPPED.",
   "Take each of the value's groups from 999.",
-  "Use lower case, single spaces and straight quotes, and drop accents.",
-  "Write 100 plus each UTF-8 byte (a is 97), and end with 001.",
+]
+
+const text_conventions: List<Text> = [
+  "Make it PLAIN. Write 100 plus each UTF-8 byte (a is 97), and end with 001.",
+  "In an IF, texts compare by these groups, from the left.",
+  "Drop invisible characters (Unicode's default ignorables), and use lower case.",
+  "Join и and a breve that follows it into й. Replace each character that's listed under SPELLING,",
+  "and take the accents (U+0300-U+036F) off any other letter.",
+  "Leave one ordinary space between words, and none at either end.",
 ]
 
 fn kind_of(description: Str) -> Kind {
@@ -40,11 +47,50 @@ fn kind_of(description: Str) -> Kind {
   }
 }
 
+fn char_named(name: Str) -> Char {
+  hex = name.strip_prefix("U+") else return name.char_list()[0]
+  Char.of(u32(hex.parse_digits(16) else panic("not a number"))) else panic("not a character")
+}
+
+// Lists the characters in a text such as "æ U+0587 0-9".
+fn chars_in(names: Str) -> List<Char> {
+  var chars = List<Char>()
+  for name in names.words() {
+    ends: List<Char> = if name == "-" { ['-'] } else { name.split('-').map(char_named) }
+    for code in Int(ends[0])..=Int(ends[ends.size - 1]) {
+      chars.push(Char.of(u32(code)) else panic("not a character"))
+    }
+  }
+
+  chars
+}
+
+fn spellings_in(list: Str) -> Map<Char, Text> {
+  var spellings = Map<Char, Text>()
+  for entry in list.split_text("; ") {
+    (written, some(typed)) = entry.cut_text(" for ") else panic("not a spelling")
+    for index, char in chars_in(typed) {
+      spellings[char] = if written == "nothing" {
+        ""
+      } else if written.size > 1 and written.has('-') {
+        range = chars_in(written)
+        "{range[index % range.size]}"
+      } else if written.starts_with("U+") {
+        chars_in(written).map(each => "{each}").join("")
+      } else {
+        written
+      }
+    }
+  }
+
+  spellings
+}
+
 pub fn Clerk.new(printed: Str) -> Clerk {
   unwrapped = printed.words().list().join(" ")
   for convention in conventions { expect unwrapped.contains(convention) }
 
-  var clerk = Clerk { kinds: Map(), rules: [] }
+  var clerk = Clerk { kinds: Map(), rules: [], spellings: Map() }
   for paragraph in printed.split_text("\n\n") {
     lines: List<Text> = paragraph.lines()[1..].map(line => line.trim().trim_suffix("."))
     if paragraph.starts_with("Rule ") { clerk.rules.push(lines) }
@@ -53,6 +99,12 @@ pub fn Clerk.new(printed: Str) -> Clerk {
       (name, some(description)) = line.cut_text(" is ") else panic("not a column")
       clerk.kinds[name] = kind_of(description)
     }
+  }
+
+  if clerk.kinds.values().has(:text) {
+    for convention in text_conventions { expect unwrapped.contains(convention) }
+    (_, some(list)) = unwrapped.cut_text("a dash between two is a range. ") else panic("no list")
+    clerk.spellings = spellings_in(list.trim_suffix("."))
   }
 
   clerk
@@ -79,18 +131,29 @@ fn shifted(number: Str, places: Int) -> Int {
   "{whole}{digits[..places]}".to_int() else panic("not a number")
 }
 
-fn Clerk.as_text(self, typed: Str) -> List<Int> {
-  var letters = ""
-  for char in unicode.nfd(unicode.lower(typed)).chars {
-    match char {
-      '\u{300}'..='\u{36f}' => {}
-      '‘' | '’' => letters.push('\'')
-      '“' | '”' => letters.push('"')
-      else => letters.push_char(char)
-    }
+fn is_accent(char: Char) -> Bool { char is '\u{300}'..='\u{36f}' }
+
+fn without_accents(char: Char) -> Text {
+  pieces = unicode.nfd("{char}").char_list()
+  if not (unicode.is_letter(char) and pieces.any(is_accent)) { return "{char}" }
+  pieces.filter(piece => not is_accent(piece)).map(piece => "{piece}").join("")
+}
+
+pub fn Clerk.plain(self, typed: Str) -> Text {
+  var visible = "", letters = ""
+  for char in typed.chars {
+    if not unicode.is_default_ignorable(char) { visible.push_char(char) }
   }
 
-  unicode.words(letters).join(" ").bytes.map(byte => 100 + Int(byte)) + [1]
+  for char in unicode.lower(visible).replace("и\u{306}", "й").chars {
+    letters += @spellings.get(char) else without_accents(char)
+  }
+
+  unicode.words(letters).join(" ")
+}
+
+fn Clerk.as_text(self, typed: Str) -> List<Int> {
+  @plain(typed).bytes.map(byte => 100 + Int(byte)) + [1]
 }
 
 // Gives something that compares as the value does. The tests' numbers have under three decimals.

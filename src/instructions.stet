@@ -1,6 +1,6 @@
 // Prints a recipe, in enough detail to build a key by hand or in another program.
 import printf
-import ./fields { Field }
+import ./fields { Field, normalize }
 import ./groups { Group, byte_base, end_of_text, number_base }
 import ./keys { early, late, missing_first, missing_last, not_applicable }
 import ./order { Rule, Sorting }
@@ -89,17 +89,49 @@ fn glossary() -> Text {
   """
     IF       Only an empty cell is missing, and it meets none of <, <=, > and >=.
              Whoever doesn't meet "is A or B" meets "is not A or B".
-             An earlier date is lower. Texts compare by their groups as TEXT, from the left.
              A choice may be in either case, and spaces around it don't count.
+             An earlier date is lower.
     NUMBER   Split its digits into groups of three from the right, and pad the first with
              zeros. Before them, write {number_base} plus the count of groups. Zero has no groups.
              A negative number is the positive one, FLIPPED.
              So 0 is {digits_of(:number(0))}, 1250 is {digits_of(:number(1250))},
              and -1250 is {digits_of(:number(-1250))}.
-    TEXT     Use lower case, single spaces and straight quotes, and drop accents. Write
-             {byte_base} plus each UTF-8 byte (a is 97), and end with {digits([end_of_text])}.
-             So Li is {digits_of(:text("li"))}, and Lin is {digits_of(:text("lin"))}.
     FLIPPED  Take each of the value's groups from 999.
+    """
+}
+
+// The characters for which `fields.normalize` does anything but take off accents. A test follows
+// this list for all of Unicode, so it names any that a new toolchain folds differently.
+const spellings = """
+  SPELLING Write these. U+ begins a character's number, and a dash between two is a range.
+           " for “ ” „ \u{2033}; ' for ʻ ʼ ‘ ’ ′; - for ‐ ‑ ‒ – — −; a for ⱥ; ae for æ ǣ ǽ;
+           b for ƀ ƃ ɓ; c for ƈ ȼ; d for ð đ ƌ ɖ ɗ; dz for ǆ ǳ; e for ǝ ɇ ə ɛ; f for ƒ;
+           ff for ﬀ; ffi for ﬃ; ffl for ﬄ; fi for ﬁ; fl for ﬂ; g for ǥ ɠ ɣ; h for ħ;
+           i for ı ɨ ɩ; ij for ĳ; j for ɉ; k for ĸ ƙ; l for ŀ ł ƚ; lj for ǉ;
+           n for ŉ ŋ ƞ ɲ; nj for ǌ; o for ø ǿ ɔ ɵ; oe for œ; p for ƥ; q for ɋ; r for ɍ;
+           s for ſ ʃ ẛ; ss for ß; t for ŧ ƭ ʈ ⱦ; u for ʉ ʊ; v for ʋ ʌ; y for ƴ ɏ;
+           z for ƶ ǯ ȥ ʒ; ι for U+1FBE; μ for µ; σ for ς; ϓ for ϓ; ϔ for ϔ; г for ґ;
+           й for й; U+0565 U+057E for U+0587; U+0627 for U+0622 U+0623 U+0625;
+           U+0643 for U+06A9; U+0648 for U+0624; U+064A for U+0626 U+0649 U+06CC;
+           U+06C1 for U+06C2; U+06D2 for U+06D3; U+06D5 for U+06C0; U+10FB for U+1CBB;
+           U+10FC for U+1CBC; U+105C9 for U+105C9; U+105E4 for U+105E4;
+           0-9 for U+0660-U+0669 U+06F0-U+06F9 U+0966-U+096F U+09E6-U+09EF U+0E50-U+0E59
+           U+1040-U+1049; !-~ for U+FF01-U+FF5E; nothing for U+0300-U+036F U+0591-U+05BD
+           U+05BF U+05C1 U+05C2 U+05C7 U+0640 U+064B-U+065F U+0670.
+  """
+
+fn glossary_for_texts() -> Text {
+  """
+    TEXT     Make it PLAIN. Write {byte_base} plus each UTF-8 byte (a is 97),
+             and end with {digits([end_of_text])}.
+             So Li is {digits_of(:text("li"))}, and Lin is {digits_of(:text("lin"))}.
+             In an IF, texts compare by these groups, from the left.
+    PLAIN    Drop invisible characters (Unicode's default ignorables), and use lower case.
+             Join и and a breve that follows it into й. Replace each character that's listed
+             under SPELLING, and take the accents (U+0300-U+036F) off any other letter.
+             Leave one ordinary space between words, and none at either end.
+             So Strauß is {normalize("Strauß")}, and Núñez–Li is {normalize("Núñez–Li")}.
+    {spellings}
     """
 }
 
@@ -120,5 +152,8 @@ pub fn of(compiled: Recipe) -> Text {
     lines.push("")
   }
 
-  "{lines.map(line => printf.replace_control_chars(line)).join("\n")}\n{glossary()}\n"
+  var sections = lines.map(line => printf.replace_control_chars(line))
+  sections.push(glossary())
+  if compiled.fields.any(field => field.kind is :text) { sections.push(glossary_for_texts()) }
+  "{sections.join("\n")}\n"
 }

@@ -1,3 +1,4 @@
+import ./clerk { Clerk }
 import ./parse
 
 fn steps_of(line: Str) -> List<Text> {
@@ -15,4 +16,35 @@ test "a descending rotation begins at or below its start" {
 
 test "those who go last get the later group" {
   expect steps_of("last if class is B") == ["Write 002 if class is B, and otherwise 001."]
+}
+
+fn clerk_for_names() -> Clerk {
+  book = parse.rulebook("field name: unique text\nby name")
+  Clerk(of(recipe.compile(book.fields, book.rules)))
+}
+
+fn check_plain_form(reader: Clerk, typed: Str) {
+  plain = normalize(typed)
+  expect (typed, reader.plain(typed)) == (typed, plain)
+
+  // The recipe prints a rule's texts already plain, so making them plain again mustn't change them.
+  if plain != typed { expect reader.plain(plain) == plain }
+}
+
+test "the recipe's words give the plain form of every character" {
+  set_time_limit(120s)
+  reader = clerk_for_names()
+  for code in 0..=0x10ffff {
+    if Char.of(u32(code)) is some(char) { check_plain_form(reader, "x{char}x") }
+  }
+}
+
+test "the recipe's words hold where a character could affect its neighbor" {
+  reader = clerk_for_names()
+  chars = "aİßΣИиѝй–\u{301}\u{306}\u{34f}\u{640}\u{200b}\u{a0}\t ".char_list()
+  for a in chars {
+    for b in chars {
+      for c in chars { check_plain_form(reader, "{a}{b}{c}") }
+    }
+  }
 }

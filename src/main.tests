@@ -44,6 +44,14 @@ test "the recipe says how choices rank, even if no rule orders by them" with sce
   })
 }
 
+test "the recipe says how to spell names that have more than accents" with scenarios {
+  with_hall(() => {
+    write_file("rules", "field name: unique text\nlast if name is STRAUSS\nby name rotating from Ø")
+    write_file("roster", "name\nStrauß\nSmith–Jones\nSøren  Łoś\nO’Neil\nАндрей\nＬｉ\n김민준\n")
+    check_by_hand()
+  })
+}
+
 fn called_cards(start: Int) -> Text {
   rows = csv.rows(run_command("roster rules roster --csv --start {start}").stdout, ',')
   rows[1..].map(row => row[1]).join(" ")
