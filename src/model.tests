@@ -1,6 +1,7 @@
 // Goes from the text of generated rules and rosters to what's printed, and compares that with a
 // plain model of the order. This covers the parsing and printing on either side of the proofs.
 import csv
+import time
 import ./clerk { Clerk }
 import ./explain
 import ./instructions
@@ -9,10 +10,10 @@ import ./parse
 import ./recipe { Recipe }
 import ./roster
 
-table Class | rank: Int {
-  steady    | 1
-  extra     | 2
-  casual    | 3
+table Class | cell: Str     | rank: Int {
+  steady    | "steady"      | 1
+  extra     | "Extra Board" | 2
+  casual    | "casual"      | 3
 }
 
 table Hours  | cell: Str | tenths: Int? {
@@ -24,56 +25,143 @@ table Hours  | cell: Str | tenths: Int? {
   many       | "100"     | 1000
 }
 
-table Name | cell: Str | plain: Str {
-  li       | "Li"      | "li"
-  li_again | "LÍ"      | "li"
-  li_na    | "Li  Na"  | "li na"
-  lin      | "lin"     | "lin"
-  roy      | "Roy"     | "roy"
+table Name   | cell: Str | rank: Int {
+  li         | "Li"      | 1
+  li_again   | "LÍ"      | 1
+  li_na      | "Li  Na"  | 2
+  li_dash_na | "Li–Na"   | 3
+  lin        | "lin"     | 4
+  ross       | "Roß"     | 5
+  roy        | "Roy"     | 6
 }
 
-data Person { class: Class, hours: Hours, name: Name, drives_crane: Bool, card: i16 }
+table Since | cell: Str    | rank: Int? {
+  missing   | ""           | none
+  long_ago  | "0099-12-31" | 1
+  year_end  | "2023-12-31" | 2
+  january   | "2024-01-31" | 3
+  leap_day  | "2024-02-29" | 4
+  march     | "2024-03-01" | 5
+  far_off   | "9999-12-31" | 6
+}
 
-table Question  | text: Str {
-  is_steady     | "class is steady"
-  is_registered | "class is not casual"
-  has_crane     | "skills has crane"
-  lacks_crane   | "skills lacks crane"
-  is_owing      | "hours < 0.0"
-  is_not_owing  | "hours >= 0.0"
-  has_no_hours  | "hours is missing"
+table Skills | cell: Str {
+  neither    | ""
+  winch      | "winch"
+  crane      | "crane"
+  both       | "crane;winch"
+}
+
+data Person { class: Class, hours: Hours, name: Name, since: Since, skills: Skills, card: i16 }
+
+table Column | declaration: Str {
+  class      | `one of steady, "extra board", casual`
+  hours      | "optional number with 1 decimal"
+  name       | "text"
+  nickname   | "optional text"
+  since      | "optional date"
+  card       | "unique number"
+  badge      | "unique text"
+  sworn      | "unique date"
+}
+
+// A cell, and a number that ranks it in its column. A missing value has no rank.
+data Entry { cell: Text, rank: Int? }
+
+fn Person.entry(self, column: Column) -> Entry {
+  match column {
+    :class => Entry { cell: @class.cell, rank: @class.rank }
+    :hours => Entry { cell: @hours.cell, rank: @hours.tenths }
+    :nickname if @name is :lin => Entry { cell: "", rank: none }
+    :name | :nickname => Entry { cell: @name.cell, rank: @name.rank }
+    :since => Entry { cell: @since.cell, rank: @since.rank }
+    :card => Entry { cell: "{@card}", rank: Int(@card) }
+
+    // These two are unique since the card is, but each has an order of its own.
+    :badge => {
+      var rank = 0
+      for byte in "{@card}".pad_end(6).bytes { rank = rank * 64 + Int(byte) }
+      Entry { cell: "B{@card}", rank }
+    }
+    :sworn => Entry { cell: "{time.Date.from_day_number(-Int(@card))}", rank: -Int(@card) }
+  }
+}
+
+// Rules borrow their values from a person, so that somebody is often right at a limit.
+fn Person.literal(self, column: Column) -> Text {
+  entry = @entry(column)
+  if entry.rank is none {
+    "missing"
+  } else if entry.cell.has(' ') {
+    "\"{entry.cell}\""
+  } else {
+    entry.cell
+  }
+}
+
+const typical = Person {
+  class: :extra,
+  hours: :owing,
+  name: :li_na,
+  since: :leap_day,
+  skills: :both,
+  card: 2,
+}
+
+// A limit or a start can't be missing.
+fn Person.or_typical(self, column: Column) -> Person {
+  if @entry(column).rank is none { typical } else { self }
+}
+
+fn Person.limit_rank(self, column: Column) -> Int {
+  @or_typical(column).entry(column).rank else panic("the typical person has every value")
+}
+
+table Sign | text: Str {
+  less     | "<"
+  at_most  | "<="
+  greater  | ">"
+  at_least | ">="
+}
+
+type Skill = winch | crane
+
+type Question =
+  | compares(column: Column, sign: Sign, limit: Person)
+  | matches(column: Column, one: Person, other: Person?, is_wanted: Bool)
+  | knows(skill: Skill, is_wanted: Bool)
+
+fn Question.written(self) -> Text {
+  match self {
+    :compares(column, sign, limit) =>
+      "{column.name} {sign.text} {limit.or_typical(column).literal(column)}"
+    :matches(column, one, other, is_wanted) => {
+      rest: Text = if other is some(person) { " or {person.literal(column)}" } else { "" }
+      "{column.name} {if is_wanted { "is" } else { "is not" }} {one.literal(column)}{rest}"
+    }
+    :knows(skill, is_wanted) => "skills {if is_wanted { "has" } else { "lacks" }} {skill.name}"
+  }
 }
 
 fn Person.answers(self, question: Question) -> Bool {
   match question {
-    :is_steady => @class is :steady
-    :is_registered => @class is not :casual
-    :has_crane => @drives_crane
-    :lacks_crane => not @drives_crane
-    :is_owing => @hours is :owing | :owing_much
-    :is_not_owing => @hours is :zero | :few | :many
-    :has_no_hours => @hours is :missing
-  }
-}
-
-table Column | start: Str | start_rank: Int {
-  class      | "extra"    | 2
-  hours      | "-99.9"    | -999
-  name       | "Lin"      | 3
-  card       | "2"        | 2
-}
-
-fn Person.rank(self, column: Column) -> Int? {
-  match column {
-    :class => @class.rank
-    :hours => @hours.tenths
-    :name => Name.all.count(other => other.plain < @name.plain)
-    :card => Int(@card)
+    :compares(column, sign, limit) => {
+      rank = @entry(column).rank else return false
+      match sign {
+        :less => rank < limit.limit_rank(column)
+        :at_most => rank <= limit.limit_rank(column)
+        :greater => rank > limit.limit_rank(column)
+        :at_least => rank >= limit.limit_rank(column)
+      }
+    }
+    :matches(column, one, other, is_wanted) =>
+      [one, other else one].any(each => each.entry(column).rank == @entry(column).rank) == is_wanted
+    :knows(skill, is_wanted) => @skills.cell.contains(skill.name) == is_wanted
   }
 }
 
 type Action =
-  | sort(column: Column, is_descending: Bool, rotates: Bool, missing_first: Bool)
+  | sort(column: Column, is_descending: Bool, start: Person?, missing_first: Bool)
   | split(question: Question, go_first: Bool)
 
 data Step { one: Question?, another: Question?, action: Action }
@@ -81,15 +169,18 @@ data Step { one: Question?, another: Question?, action: Action }
 fn Step.questions(self) -> List<Question> { [@one, @another].filter_map(question => question) }
 
 fn Step.line(self) -> Text {
-  var line = @questions().map(question => question.text).join(" and ")
+  var line = @questions().map(question => question.written()).join(" and ")
   if not line.is_empty() { line = "when {line}: " }
   match @action {
     :split(question, go_first) =>
-      line += "{if go_first { "first" } else { "last" }} if {question.text}"
-    :sort(column, is_descending, rotates, missing_first) => {
+      line += "{if go_first { "first" } else { "last" }} if {question.written()}"
+    :sort(column, is_descending, start, missing_first) => {
       line += "by {column.name} {if is_descending { "descending" } else { "ascending" }}"
-      if rotates { line += " rotating from {column.start}" }
-      if column is :hours {
+      if start is some(person) {
+        line += " rotating from {person.or_typical(column).literal(column)}"
+      }
+
+      if column.declaration.starts_with("optional") {
         line += if missing_first { ", missing first" } else { ", missing last" }
       }
     }
@@ -98,14 +189,17 @@ fn Step.line(self) -> Text {
   line
 }
 
-// Lower goes first. A rotation is the distance from its start, around a circle of a million.
+const circle = 1 << 40  // wider than any column's ranks
+
+// Lower goes first. A rotation is the distance from its start, around the circle.
 fn Action.score(self, person: Person) -> Int {
   match self {
     :split(question, go_first) => if person.answers(question) == go_first { 0 } else { 1 }
-    :sort(column, is_descending, rotates, missing_first) => {
-      rank = person.rank(column) else return if missing_first { -2_000_000 } else { 2_000_000 }
+    :sort(column, is_descending, start, missing_first) => {
+      rank = person.entry(column).rank else return if missing_first { -circle } else { circle }
       sign = if is_descending { -1 } else { 1 }
-      if rotates { (sign * (rank - column.start_rank)).floor_mod(1_000_000) } else { sign * rank }
+      first = start else return sign * rank
+      (sign * (rank - first.limit_rank(column))).floor_mod(circle)
     }
   }
 }
@@ -117,70 +211,142 @@ fn deciding_step(steps: [Step], a: Person, b: Person) -> Int {
   }) else panic("their cards differ")
 }
 
-const declarations = """
-  field card: unique number
-  field class: one of steady, extra, casual
-  field hours: optional number with 1 decimal
-  field name: text
-  field skills: any of winch, crane
-  """
+fn for_everyone(take action: Action) -> Step { Step { one: none, another: none, action } }
 
-const by_card = Step { one: none, another: none, action: :sort(:card, false, false, false) }
+const by_card: Step = for_everyone(:sort(:card, false, none, false))
+
+type Unique = Column where it is :card | :badge | :sworn
+
+data Closing { column: Unique, is_descending: Bool, start: Person? }
 
 fn compiled(steps: [Step]) -> Recipe? {
-  book = parse.rulebook("{declarations}\n{steps.map(step => step.line()).join("\n")}")
+  var lines: List<Text> = ["field skills: any of winch, crane"]
+  for column in Column.all { lines.push("field {column.name}: {column.declaration}") }
+  book = parse.rulebook((lines + steps.map(step => step.line())).join("\n"))
   recipe.compile(book.fields, book.rules) catch _ { return none }
 }
 
 // Mends refused rules in the way that the refusals advise.
-fn mended(drafts: [Step]) -> List<Step> {
+fn mended(drafts: [Step], closing: Closing) -> List<Step> {
   var steps = List<Step>()
   for draft in drafts {
     if compiled(steps + [draft, by_card]) is none {
-      for question in draft.questions() {
-        steps.push(Step { ..by_card, action: :split(question, true) })
-      }
+      for question in draft.questions() { steps.push(for_everyone(:split(question, true))) }
     }
 
     steps.push(draft)
   }
 
-  steps + [by_card]
+  steps + [for_everyone(:sort(closing.column, closing.is_descending, closing.start, false))]
 }
 
-fn hall_of(steps: [Step], people: Map<Text, Person>) -> roster.Roster {
-  var text = "card,class,hours,name,skills\n"
-  for card, person in people {
-    skills = if person.drives_crane { "crane;winch" } else { "winch" }
-    text += "{card},{person.class.name},{person.hours.cell},{person.name.cell},{skills}\n"
-  }
+fn Person.cells(self) -> List<Text> {
+  Column.all.map(column => @entry(column).cell) + [@skills.cell]
+}
 
+fn hall_of(steps: [Step], people: [Person]) -> roster.Roster {
+  var text = "{Column.all.map(column => column.name).join(",")},skills\n"
+  for person in people { text += "{person.cells().join(",")}\n" }
   roster.read(text, compiled(steps) else panic("mended rules are accepted"))
 }
 
-test "the order and the deciding rules match the model" (drafts: List<Step>, drawn: List<Person>) {
-  steps = mended(drafts)
-  people = Map.of(drawn, person => ("{person.card}", person))
-  hall = hall_of(steps, people)
-  rows = csv.rows(listing.as_csv(hall), ',')
-  expect rows[1..].map(row => row[1]).sorted() == people.keys().sorted()
+fn check_why(hall: roster.Roster, steps: [Step], ahead: Person, behind: Person) {
+  :sort(id, _, _, _) = steps[steps.size - 1].action else panic("the last rule is a `by`")
+  (first, second) = (ahead.entry(id).cell, behind.entry(id).cell)
+  explanation = explain.between(hall, second, first)
+  expect explanation.starts_with(
+    "{ahead.name.cell} ({id.name} {first}) goes before {behind.name.cell} ({id.name} {second}).\n"
+      + "Rule {deciding_step(steps, ahead, behind) + 1},"
+  )
+  expect explain.between(hall, first, second) == explanation
+}
 
-  for later in 2..rows.size {
-    b = people[rows[later][1]]
-    for earlier in 1..later {
-      a = people[rows[earlier][1]]
-      at = deciding_step(steps, a, b)
-      expect steps[at].action.score(a) < steps[at].action.score(b)
+fn check_order(steps: [Step], people: [Person]) {
+  hall = hall_of(steps, people)
+  keyed = listing.as_csv(hall)
+  expect listing.as_csv(hall_of(steps, people.reversed())) == keyed
+
+  rows = csv.rows(keyed, ',')[1..]
+  called: List<Person> = rows.map(row => {
+    people.first_where(person => person.cells() == row[1..]) else panic("a row was changed")
+  })
+
+  expect called.sorted_by(person => person.card) == people.sorted_by(person => person.card)
+
+  for later, b in called {
+    for earlier, a in called[..later] {
+      action = steps[deciding_step(steps, a, b)].action
+      expect action.score(a) < action.score(b)
       expect rows[earlier][0] < rows[later][0]
-      if earlier == later - 1 {
-        expect explain.between(hall, "{b.card}", "{a.card}")
-          .contains("(card {b.card}).\nRule {at + 1},")
-      }
+      if earlier == later - 1 { check_why(hall, steps, a, b) }
     }
   }
 }
 
-test "following the printed recipe gives the printed key" (drafts: List<Step>, person: Person) {
-  hall = hall_of(mended(drafts), Map.of_pairs([("{person.card}", person)]))
+fn check_recipe(steps: [Step], people: [Person]) {
+  hall = hall_of(steps, people)
   Clerk(instructions.of(hall.compiled)).check_keys(listing.as_csv(hall))
+}
+
+test "the order and the deciding rules match the model" (
+  drafts: List<Step>,
+  closing: Closing,
+  drawn: List<Person>,
+) {
+  // Each has a twin who differs only in the unique fields, so that late rules get to decide.
+  twins = drawn.map(person => Person { ..person, card: person.card +% 9 })
+  check_order(
+    mended(drafts, closing),
+    Map.of(twins + drawn, person => (person.card, person)).values(),
+  )
+}
+
+test "following the printed recipe gives the printed key" (
+  drafts: List<Step>,
+  closing: Closing,
+  person: Person,
+) {
+  check_recipe(mended(drafts, closing), [person])
+}
+
+// Between them, these people have every value in the tables above.
+fn crew() -> List<Person> {
+  cards: List<i16> = [2, -1000, 1000, 0, 10, -1, 999]
+  List.filled_by(cards.size, index => Person {
+    class: Class.all[index % Class.all.size],
+    hours: Hours.all[index % Hours.all.size],
+    name: Name.all[index],
+    since: Since.all[index],
+    skills: Skills.all[index % Skills.all.size],
+    card: cards[index],
+  })
+}
+
+fn check_alone(action: Action) {
+  steps = [for_everyone(action), by_card]
+  check_order(steps, crew())
+  check_recipe(steps, crew())
+}
+
+test "every condition, on every kind of column and at every value" {
+  column = each(Column.all)
+  for person in crew() {
+    for sign in Sign.all { check_alone(:split(:compares(column, sign, person), true)) }
+    for is_wanted in [true, false] {
+      check_alone(:split(:matches(column, person, none, is_wanted), true))
+      check_alone(:split(:matches(column, person, typical, is_wanted), false))
+    }
+  }
+}
+
+test "having or lacking each skill" {
+  check_alone(:split(:knows(each(Skill.all), each(true, false)), each(true, false)))
+}
+
+test "every way to order by a column, from every start" {
+  (column, is_descending, missing_first) = (each(Column.all), each(true, false), each(true, false))
+  check_alone(:sort(column, is_descending, none, missing_first))
+  for start in crew() {
+    check_alone(:sort(column, is_descending, start, missing_first))
+  }
 }
