@@ -4,6 +4,8 @@ import time
 import unicode
 import ./values { Number, Value, max_digits }
 
+part proofs/fields
+
 pub type Decimals = Int where 0 <= it <= max_digits
 
 pub type Kind =
@@ -32,17 +34,59 @@ pub fn normalize(text: Str) -> Text {
   unicode.words(text_search.fold(visible)).join(" ")
 }
 
-// Returns a count of the last decimal place, so 12.5 with two decimals is 1250. It never rounds.
-fn read_number(text: Str, decimals: Decimals) -> Number? {
-  unsigned = text.strip_prefix("-") else text.trim_prefix("+")
-  (whole, after_point) = unsigned.cut('.')
-  fraction = after_point else ""
-  if whole.is_empty() and fraction.is_empty() { return none }
+spec fn without_sign(text: [u8]) -> [u8] {
+  if text.size > 0 and (text[0] == '-' or text[0] == '+') { text[1..] } else { text }
+}
+
+spec fn are_digits(text: [u8]) -> Bool {
+  every byte in text { '0' <= byte <= '9' }
+}
+
+// whole.fraction equals number / 10^decimals. It's multiplied out, so no division hides a rounding.
+spec fn amounts_to(whole: [u8], fraction: [u8], number: Int, decimals: Int) -> Bool {
+  are_digits(whole)
+    and are_digits(fraction)
+    and number * Int(10).power(fraction.size)
+      == value_of_digits(whole + fraction, 10) * Int(10).power(decimals)
+}
+
+// The text is digits, with at most a sign and a point, and its value is number / 10^decimals.
+pub spec fn is_exactly(text: [u8], number: Int, decimals: Int) -> Bool {
+  (whole, rest) = without_sign(text).cut('.')
+  fraction = rest else []
+  magnitude = if text.size > 0 and text[0] == '-' { -number } else { number }
+  whole.size + fraction.size > 0 and amounts_to(whole, fraction, magnitude, decimals)
+}
+
+fn read_magnitude(whole: Str, fraction: Str, decimals: Decimals) -> Number? {
+  claim if result is some(number) { amounts_to(whole.bytes, fraction.bytes, number, decimals) }
+  claim if result is none {
+    every number: Number {
+      not amounts_to(whole.bytes, fraction.bytes, number, decimals)
+    }
+  }
 
   kept = fraction.first_bytes(decimals)
+  proof cutting_is_exact(whole.bytes, kept.bytes, fraction.bytes[kept.size..], decimals)
+  prove fraction.bytes == kept.bytes + fraction.bytes[kept.size..]
   if fraction.bytes[kept.size..].any(byte => byte != '0') { return none }
   digits = "0{whole}{kept.pad_end(decimals, '0')}"
-  magnitude = try Number.of(try digits.parse_digits(10))
+  Number.of(try digits.parse_digits(10))
+}
+
+// Returns a count of the last decimal place, so 12.5 with two decimals is 1250. It never rounds.
+fn read_number(text: Str, decimals: Decimals) -> Number? {
+  claim if result is some(number) { is_exactly(text.bytes, number, decimals) }
+  claim if result is none {
+    every number: Number { not is_exactly(text.bytes, number, decimals) }
+  }
+
+  unsigned = text.strip_prefix("-") else text.trim_prefix("+")
+  (whole, rest) = unsigned.cut('.')
+  fraction = rest else ""
+  prove unsigned.bytes == without_sign(text.bytes)
+  if whole.is_empty() and fraction.is_empty() { return none }
+  magnitude = try read_magnitude(whole, fraction, decimals)
   if text.starts_with("-") { -magnitude } else { magnitude }
 }
 

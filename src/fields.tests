@@ -12,6 +12,13 @@ test "a number that would need rounding or guessing is refused" {
   expect read_number(each("", "-", ".", "1 2", "1_0", "10000000000000000"), 2) is none
 }
 
+test "the limit counts decimals, but not zeros at either end" {
+  zeros = "0".repeat(30)
+  expect read_number("-{zeros}9999999999999999.99{zeros}", 2) == -999_999_999_999_999_999
+  expect read_number(".999999999999999999", 18) == 999_999_999_999_999_999
+  expect read_number(each("1", "18446744073709551616", ".{zeros}1"), 18) is none
+}
+
 test "a number that's shown reads back" (number: Number, decimals: Decimals) {
   expect read_number(show_number(number, decimals), decimals) == number
 }
