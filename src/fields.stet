@@ -97,7 +97,43 @@ fn show_number(number: Number, decimals: Decimals) -> Text {
   "{sign}{number.abs() / scale}.{(number.abs() % scale).zero_pad(decimals)}"
 }
 
+// The text is a day on the calendar, written as YYYY-MM-DD, and the number is YYYYMMDD.
+pub spec fn is_day(text: [u8], number: Int) -> Bool {
+  date = time.parsed_date(text) else return false
+  text == time.date_text(date)
+    and number / 10_000 == date.year
+    and number / 100 % 100 == date.month
+    and number % 100 == date.day
+}
+
+pub proof fn earlier_days_are_lower(a: time.Date, b: time.Date, number_a: Int, number_b: Int) {
+  require is_day(time.date_text(a), number_a), is_day(time.date_text(b), number_b)
+  claim (number_a < number_b) == (time.epoch_day(a) < time.epoch_day(b))
+
+  time.date_text_round_trip(a, [])
+  time.date_text_round_trip(b, [])
+  time.epoch_day_is_monotonic(a, b)
+}
+
+// What a text stands for. `normalize` is taken as given here, and is only tested.
+pub spec fn stands_for(kind: Kind, text: Str, value: Value) -> Bool {
+  match kind {
+    :number(decimals) => value is :number(number) and is_exactly(text.bytes, number, decimals)
+    :date => value is :number(number) and is_day(text.bytes, number)
+    :text => value is :text(plain) and plain == normalize(text) and plain != ""
+    :one_of(choices) | :any_of(choices) => value is :number(rank)
+      and 1 <= rank <= choices.size
+      and text_search.equals_no_case(choices[rank - 1], text)
+      and every earlier in choices[..rank - 1] { not text_search.equals_no_case(earlier, text) }
+  }
+}
+
 fn Kind.read(self, text: Str) -> Value? {
+  claim if result is some(value) { stands_for(self, text, value) }
+  claim if result is none {
+    every value: Value { not stands_for(self, text, value) }
+  }
+
   match self {
     :number(decimals) => :number(try read_number(text, decimals))
     :date => {
@@ -128,6 +164,11 @@ pub fn Kind.description(self) -> Text {
 
 // Reads one value. For an `any of` field, that's one item of the list.
 pub fn Field.read(self, text: Str) -> Value {
+  claim if succeeds { stands_for(@kind, text, result) }
+  claim if fails {
+    every value: Value { not stands_for(@kind, text, value) }
+  }
+
   @kind.read(text)
     else fail Mistake { message: "{@name} must be {@kind.description()}, not \"{text}\"" }
 }

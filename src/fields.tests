@@ -28,6 +28,9 @@ test "a date has to be on the calendar" {
   expect since.read("2024-02-29") == :number(20240229)
   expect since.show(:number(20240229)) == "2024-02-29"
   expect since.read(each("2023-02-29", "1/2/2023", "-001-01-01")) fails Mistake { .. }
+  expect since.read(
+    each("1900-02-29", "2023-04-31", "2023-1-02", "20230102", "2023-01-02 08:00")
+  ) fails Mistake { .. }
 }
 
 test "a name's case, accents and spacing don't count" {
