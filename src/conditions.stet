@@ -36,6 +36,7 @@ pub fn comparing(field: Field, comparison: Comparison, limit: Value) -> Conditio
 
 // `is A or B or missing`, or when it's negated, none of those.
 pub fn among(field: Field, listed: [Value], or_missing: Bool, is_negated: Bool) -> Condition {
+  claim result.field == field
   claim every worker: Worker {
     (holds(result, worker) != is_negated)
       == if worker.value(field) is some(value) { listed.has(value) } else { or_missing }

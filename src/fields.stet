@@ -20,6 +20,12 @@ pub type Presence = required | optional | unique
 
 pub data Field { name: Text, kind: Kind, presence: Presence = :required }
 
+pub spec fn have_own_names(fields: [Field]) -> Bool {
+  every j in 0..fields.size {
+    every i in 0..j { fields[i].name != fields[j].name }
+  }
+}
+
 // Says what's wrong with a value or a line. The caller knows where that was.
 pub data Mistake { message: Text }
 

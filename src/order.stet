@@ -34,6 +34,16 @@ pub type Ordering =
 
 pub data Rule { line: Int, conditions: List<Condition> = [], ordering: Ordering }
 
+// The rule looks at none but these fields. Any other would seem to be missing for everyone.
+pub spec fn reads_only(rule: Rule, declared: [Field]) -> Bool {
+  is_declared = match rule.ordering {
+    :by(sorting) => declared.has(sorting.field) and sorting.field.kind is not :any_of(_)
+    :put(_, condition) => declared.has(condition.field)
+  }
+
+  is_declared and every condition in rule.conditions { declared.has(condition.field) }
+}
+
 fn Worker.passes(self, field: Field, test: Test) -> Bool {
   match test {
     :among(wanted) => wanted.has(@value(field))

@@ -1,8 +1,8 @@
 // Reads a rules file, which has one field or one rule on each line. README.md has the grammar.
 import text_search
 import ./conditions { Comparison, among, comparing }
-import ./fields { Decimals, Field, Kind, Mistake, Presence }
-import ./order { Condition, Ordering, Place, Rule, Sorting }
+import ./fields { Decimals, Field, Kind, Mistake, Presence, have_own_names }
+import ./order { Condition, Ordering, Place, Rule, Sorting, reads_only }
 import ./tokens { Tokens }
 import ./values { Value, max_digits }
 
@@ -15,6 +15,8 @@ type Parser {
   declared: List<Field> = [],
   rules: List<Rule> = [],
 }
+  claim have_own_names(@declared)
+  claim every rule in @rules { reads_only(rule, @declared) }
 
 fn parse_choices(edit line: Tokens) -> List<Text> {
   line.demand("of")
@@ -63,10 +65,15 @@ fn parse_place(edit line: Tokens) -> Place? {
 }
 
 fn Parser.find(self, name: Str) -> Field? {
-  @declared.first_where(field => text_search.equals_no_case(field.name, name))
+  // The `==` is for the proof, since `equals_no_case` doesn't claim that a text equals itself.
+  @declared.first_where(field => field.name == name or text_search.equals_no_case(field.name, name))
 }
 
 fn Parser.declaration(self, edit line: Tokens) -> Field {
+  claim if succeeds {
+    every field in @declared { field.name != result.name }
+  }
+
   name = line.next_text("a field's name")
   if @find(name) is not none { fail Mistake { message: "{name} is declared twice" } }
   line.demand(":")
@@ -94,6 +101,8 @@ fn demand_optional(field: Field) {
 
 // Reads what follows `is`.
 fn parse_alternatives(edit line: Tokens, field: Field) -> Condition {
+  claim if succeeds { result.field == field }
+
   is_negated = line.eat("not")
   var listed = List<Value>(), or_missing = false
   loop {
@@ -109,6 +118,8 @@ fn parse_alternatives(edit line: Tokens, field: Field) -> Condition {
 }
 
 fn Parser.condition(self, edit line: Tokens) -> Condition {
+  claim if succeeds { @declared.has(result.field) }
+
   field = @field(edit line)
   if field.kind is :any_of(_) {
     is_negated = line.eat("lacks")
@@ -167,6 +178,10 @@ fn Parser.ordering(edit self, edit line: Tokens) -> Ordering {
 }
 
 fn Parser.conditions(self, edit line: Tokens) -> List<Condition> {
+  claim if succeeds {
+    every condition in result { @declared.has(condition.field) }
+  }
+
   if not line.eat("when") { return [] }
   var conditions: List<Condition> = [@condition(edit line)]
   while line.eat("and") { conditions.push(@condition(edit line)) }
@@ -191,6 +206,11 @@ fn Parser.add_line(edit self, number: Int, text: Str) {
 pub data Rulebook { fields: List<Field>, rules: List<Rule> }
 
 pub fn rulebook(text: Str, start: Text? = none) -> Rulebook {
+  claim if succeeds { have_own_names(result.fields) }
+  claim if succeeds {
+    every rule in result.rules { reads_only(rule, result.fields) }
+  }
+
   var parser = Parser { start }
   for index, line in text.trim_prefix("\u{feff}").lines() {
     parser.add_line(index + 1, line) catch mistake {

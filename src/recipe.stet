@@ -1,6 +1,6 @@
 // Compiles rules into a recipe, or refuses them if they don't define one strict order.
-import ./fields { Field }
-import ./order { Condition, Rule }
+import ./fields { Field, have_own_names }
+import ./order { Condition, Rule, reads_only }
 
 pub type Refusal = could_tie | unsettled(line: Int, condition: Condition)
 
@@ -10,6 +10,7 @@ pub type Recipe {
   pub readonly rules: List<Rule>,
   pub readonly id_field: Field,  // the unique field that the rules end with
 }
+  claim have_own_names(@fields) and every rule in @rules { reads_only(rule, @fields) }
   claim @id_field.presence is :unique and ends_with(@rules, @id_field)
   claim every at in 0..@rules.size { is_settled(@rules, at) }
 
@@ -59,6 +60,7 @@ pub fn closing_field(rule: Rule) -> Field? {
 }
 
 pub fn compile(fields: [Field], rules: [Rule]) -> Recipe {
+  proved require have_own_names(fields) and every rule in rules { reads_only(rule, fields) }
   claim if succeeds { result.fields == fields and result.rules == rules }
 
   // Rules are refused for no other reasons.
