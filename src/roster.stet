@@ -3,7 +3,7 @@ import csv
 import text_search
 import unicode
 import ./calls { all_differ }
-import ./fields { Field, Mistake }
+import ./fields { Field, Mistake, stands_for }
 import ./order { Worker }
 import ./parse { Problem }
 import ./recipe { Recipe }
@@ -16,9 +16,14 @@ pub type Roster {
   pub readonly compiled: Recipe,
   pub readonly header: List<Text>,
   pub readonly rows: List<Row>,
-  pub readonly workers: List<Worker>,  // one for each row
+  pub readonly workers: List<Worker>,
 }
   claim all_differ(@workers, @compiled.id_field)
+
+  // There's one worker for each row, with that row's values.
+  claim @workers.size == @rows.size and every at in 0..@rows.size {
+    comes_from(@workers[at], @compiled.fields, @header, @rows[at].cells)
+  }
 
 data Column { field: Field, position: Int }
 
@@ -28,7 +33,46 @@ pub fn is_named(heading: Str, name: Str) -> Bool {
   text_search.equals_no_case(unicode.trim(heading), name)
 }
 
+// The items are all the choices that the cell names, and no others.
+spec fn is_list_of(items: [Value], field: Field, cell: Str) -> Bool {
+  pieces = cell.split_in(list_separators)
+  (every item in items {
+    any piece in pieces { stands_for(field.kind, unicode.trim(piece), item) }
+  })
+    and every piece in pieces {
+      unicode.trim(piece) == ""
+        or any item in items { stands_for(field.kind, unicode.trim(piece), item) }
+    }
+}
+
+// The worker has what the cell says. Only an optional field's empty cell is missing.
+spec fn has_cell(worker: Worker, field: Field, cell: Str) -> Bool {
+  if field.kind is :any_of(_) {
+    return worker.lists.get(field.name) is some(items) and is_list_of(items, field, cell)
+  }
+
+  match worker.value(field) {
+    some(value) => cell != "" and stands_for(field.kind, cell, value)
+    none => cell == "" and field.presence is :optional
+  }
+}
+
+// Each field has a column, and the worker has what's in that column.
+pub spec fn comes_from(worker: Worker, fields: [Field], header: [Text], cells: [Text]) -> Bool {
+  cells.size == header.size and every field in fields {
+    any at in 0..header.size {
+      is_named(header[at], field.name) and has_cell(worker, field, unicode.trim(cells[at]))
+    }
+  }
+}
+
 fn find_column(header: [Text], field: Field) -> Column {
+  claim if succeeds {
+    result.field == field
+      and 0 <= result.position < header.size
+      and is_named(header[result.position], field.name)
+  }
+
   position = header.find_where(heading => is_named(heading, field.name))
     else fail Problem { line: none, message: "no column is named {field.name}" }
   if header.count(heading => is_named(heading, field.name)) > 1 {
@@ -39,6 +83,8 @@ fn find_column(header: [Text], field: Field) -> Column {
 }
 
 fn read_list(field: Field, cell: Str) -> List<Value> {
+  claim if succeeds { is_list_of(result, field, cell) }
+
   var items = List<Value>()
   for piece in cell.split_in(list_separators) {
     item = unicode.trim(piece)
@@ -48,9 +94,25 @@ fn read_list(field: Field, cell: Str) -> List<Value> {
   items
 }
 
+spec fn has_cells(worker: Worker, columns: [Column], cells: [Text]) -> Bool {
+  every column in columns {
+    0 <= column.position < cells.size
+      and has_cell(worker, column.field, unicode.trim(cells[column.position]))
+  }
+}
+
 fn read_worker(columns: [Column], cells: [Text]) -> Worker {
+  proved require every j in 0..columns.size {
+    every i in 0..j { columns[i].field.name != columns[j].field.name }
+  }
+
+  claim if succeeds { has_cells(result, columns, cells) }
+
   var worker = Worker {}
-  for column in columns {
+  for at, column in columns {
+    invariant has_cells(worker, columns[..at], cells)
+    invariant every later in at..columns.size { worker.value(columns[later].field) is none }
+
     field = column.field
     cell = unicode.trim(cells[column.position])
     if field.kind is :any_of(_) {
@@ -66,6 +128,10 @@ fn read_worker(columns: [Column], cells: [Text]) -> Worker {
 }
 
 fn read_table(text: Str) -> (List<Text>, List<Row>) {
+  claim if succeeds {
+    every row in result.1 { row.cells.size == result.0.size }
+  }
+
   var reader = csv.named_reader(text, ','), rows = List<Row>()
   while reader.next() {
     // A spreadsheet saves a blank row as a line of commas.
@@ -89,6 +155,13 @@ fn demand_unique(field: Field, workers: [Worker], rows: [Row]) {
 }
 
 pub fn read(text: Str, take compiled: Recipe) -> Roster {
+  claim if succeeds { result.compiled == compiled }
+  claim if succeeds {
+    every field in compiled.fields {
+      if field.presence is :unique { all_differ(result.workers, field) }
+    }
+  }
+
   (header, rows) = read_table(text) catch e {
     fail Problem { line: e.line, message: "{e.kind.message()}" }
   }
