@@ -127,13 +127,44 @@ fn read_worker(columns: [Column], cells: [Text]) -> Worker {
   worker
 }
 
+spec fn is_filled(record: [List<u8>]) -> Bool {
+  any cell in record {
+    any code in utf8_chars(cell) { not is_blank_char(code) }
+  }
+}
+
+spec fn filled_records(text: [u8]) -> List<List<List<u8>>> {
+  csv.table_of(text, ',').filter(record => is_filled(record))
+}
+
+pub spec fn are_cells_of(cells: [Text], record: [List<u8>]) -> Bool {
+  cells.size == record.size and every at in 0..cells.size { cells[at].bytes == record[at] }
+}
+
+// The header is the file's first record, and the rows are all the others that aren't blank.
+pub spec fn is_whole_file(header: [Text], rows: [Row], text: [u8]) -> Bool {
+  records = csv.table_of(csv.without_bom(text, true), ',')
+  if records.size == 0 { return header.size == 0 and rows.size == 0 }
+  filled = records[1..].filter(record => is_filled(record))
+  are_cells_of(header, records[0])
+    and rows.size == filled.size
+    and every at in 0..rows.size { are_cells_of(rows[at].cells, filled[at]) }
+}
+
 fn read_table(text: Str) -> (List<Text>, List<Row>) {
+  claim if succeeds { is_whole_file(result.0, result.1, text.bytes) }
   claim if succeeds {
     every row in result.1 { row.cells.size == result.0.size }
   }
 
   var reader = csv.named_reader(text, ','), rows = List<Row>()
+  proof csv.table_splits_at_first_record(reader.names, csv.without_bom(text.bytes, true), ',')
+  spec filled = filled_records(reader.remaining())
   while reader.next() {
+    invariant rows.size <= filled.size and filled[rows.size..] == filled_records(reader.remaining())
+    invariant every at in 0..rows.size { are_cells_of(rows[at].cells, filled[at]) }
+    invariant reader.separator_byte() == ',' and not reader.is_exact()
+
     // A spreadsheet saves a blank row as a line of commas.
     if reader.row.all(cell => cell.is_blank()) { continue }
     rows.push(Row { line: reader.line, cells: reader.row })
@@ -156,6 +187,7 @@ fn demand_unique(field: Field, workers: [Worker], rows: [Row]) {
 
 pub fn read(text: Str, take compiled: Recipe) -> Roster {
   claim if succeeds { result.compiled == compiled }
+  claim if succeeds { is_whole_file(result.header, result.rows, text.bytes) }
   claim if succeeds {
     every field in compiled.fields {
       if field.presence is :unique { all_differ(result.workers, field) }

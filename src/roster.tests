@@ -25,6 +25,18 @@ test "a spreadsheet's export is read by its headings" {
   expect worker.lists["skills"] == [:number(2), :number(1)]
 }
 
+test "only blank rows are skipped" {
+  text = "note,{headings}\"two\nlines\",7,Li,,\n\n , ,\u{a0},,\n#,8,Lin,,"
+  expect roster_of(text).rows.map(row => (row.line, row.cells[1][..])) == [(2, "7"), (6, "8")]
+  expect complaint("{text}\nback on Monday,,,,")
+    == (7, "card is empty, but isn't declared optional")
+}
+
+test "a heading that only resembles a field's name isn't its column" {
+  text = "card no,old card,cárd,car,,{headings}1,2,3,4,5,7,Li,,\n"
+  expect roster_of(text).workers[0].values["card"] == :number(7)
+}
+
 test "a unique value can't be repeated in another spelling" {
   expect complaint("{headings}7,Li,,\n\n007,Lin,,\n")
     == (4, "card must be unique, but 7 is on line 2 too")
