@@ -91,6 +91,17 @@ test "a keyed roster keeps its cells as written, and can be keyed again" with sc
   })
 }
 
+test "an old key is replaced, however its heading is typed" with scenarios {
+  with_hall(() => {
+    write_file("rules", "field card: unique number\nby card")
+    write_file("roster", "card, Dispatch_Key,note\n5,K-500,x\n")
+    expect run_command("roster rules roster --csv").stdout
+      == "dispatch_key,card,note\nK-501.005,5,x\n"
+    expect run_command("roster rules roster").stdout.lines()
+      == ["turn  card  note  dispatch_key", "   1  5     x     K-501.005"]
+  })
+}
+
 fn why(ids: Str) -> CommandResult { run_command("why rules roster --start 400 {ids}") }
 
 test "the deciding rule is the same whichever worker is named first" with scenarios {
