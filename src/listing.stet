@@ -6,8 +6,28 @@ import ./roster { Roster, is_named }
 
 const key_heading = "dispatch_key"
 
+spec fn kept_positions(header: [Text]) -> [Int] {
+  range_list(0, header.size)
+    .filter(at => header.get(at) is some(heading) and not is_named(heading, key_heading))
+}
+
+spec fn cells_at(cells: [Text], columns: [Int]) -> [Text] {
+  columns.map(at => cells.get(at) else "")
+}
+
+// What's printed of the header, or of a row.
+spec fn shown(hall: Roster, cells: [Text]) -> [Text] {
+  cells_at(cells, kept_positions(hall.header))
+}
+
+spec fn csv_line(first: Text, rest: [Text]) -> [u8] {
+  csv.format_row([first] + rest, rest.size + 1, ',') + ['\n']
+}
+
 // Leaves out the keys of an earlier run, so that nobody can sort by yesterday's.
 fn kept_columns(header: [Text]) -> List<Int> {
+  claim result == kept_positions(header)
+
   var kept = List<Int>()
   for position, heading in header {
     if not is_named(heading, key_heading) { kept.push(position) }
@@ -16,21 +36,41 @@ fn kept_columns(header: [Text]) -> List<Int> {
   kept
 }
 
-fn pick(cells: [Text], columns: [Int]) -> List<Text> { columns.map(position => cells[position]) }
+fn pick(cells: [Text], columns: [Int]) -> List<Text> {
+  claim result == cells_at(cells, columns)
 
-pub fn as_table(hall: Roster) -> Text {
+  columns.map(position => cells[position])
+}
+
+fn table_lines(hall: Roster) -> List<List<Text>> {
+  // Each call has a line, with its turn, the row that its key was made from, and that key.
+  claim if calls.line_up(hall.compiled, hall.workers) returns called {
+    result.size == called.size + 1 and every at, call in called {
+      result[at + 1] == ["{at + 1}"] + shown(hall, hall.rows[call.row].cells) + [call.key]
+    }
+  }
+
   columns = kept_columns(hall.header)
   var lines: List<List<Text>> = [["turn"] + pick(hall.header, columns) + [key_heading]]
   for index, call in calls.line_up(hall.compiled, hall.workers) {
     lines.push(["{index + 1}"] + pick(hall.rows[call.row].cells, columns) + [call.key])
   }
 
-  unicode.format_table(lines, [:right])
+  lines
 }
+
+pub fn as_table(hall: Roster) -> Text { unicode.format_table(table_lines(hall), [:right]) }
 
 // The key comes first, so that sorting whole lines works too. `Writer.for_people` would break that,
 // since it quotes some keys.
 pub fn as_csv(hall: Roster) -> Text {
+  // Each call has a line, with its key and the row that the key was made from.
+  claim if calls.line_up(hall.compiled, hall.workers) returns called {
+    result.bytes
+      == csv_line(key_heading, shown(hall, hall.header))
+        + called.flat_map(call => csv_line(call.key, shown(hall, hall.rows[call.row].cells)))
+  }
+
   columns = kept_columns(hall.header)
   var writer = csv.Writer.for_programs(',', line_ending: :lf)
   writer.write_row([key_heading] + pick(hall.header, columns))
