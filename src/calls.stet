@@ -5,6 +5,8 @@ import ./order { Worker, goes_before }
 import ./recipe { Recipe }
 import ./values { Value }
 
+part proofs/calls
+
 // `row` is the worker's position in the roster.
 pub data Call { row: Int, key: Text }
 
@@ -72,12 +74,32 @@ pub fn line_up(compiled: Recipe, workers: [Worker]) -> List<Call> {
   calls
 }
 
-proof fn keys_are_strict(compiled: Recipe, a: Worker, b: Worker) {
-  require a.value(compiled.id_field) != b.value(compiled.id_field)
-  require not key_of(compiled.rules, b).less(key_of(compiled.rules, a))
-  claim key_of(compiled.rules, a).less(key_of(compiled.rules, b))
-    and goes_before(compiled.rules, a, b)
+pub spec fn are_among(some_workers: [Worker], workers: [Worker]) -> Bool {
+  every worker in some_workers {
+    any other in workers { identical(worker, other) }
+  }
+}
 
-  keys.nobody_is_tied(compiled, a, b)
-  keys.keys_sort_as_the_rules_say(compiled, a, b)
+// Nobody's turn depends on where their row is.
+pub proof fn row_order_is_ignored(
+  compiled: Recipe,
+  listed: [Worker],
+  shuffled: [Worker],
+  turn: Int,
+  new_turn: Int,
+) {
+  require all_differ(listed, compiled.id_field), all_differ(shuffled, compiled.id_field)
+  require are_among(listed, shuffled), are_among(shuffled, listed)
+  require 0 <= turn < listed.size, 0 <= new_turn < shuffled.size
+
+  spec one = line_up(compiled, listed)
+  spec other = line_up(compiled, shuffled)
+  claim if identical(listed[one[turn].row], shuffled[other[new_turn].row]) { turn == new_turn }
+
+  keys_carry_over(compiled, listed, shuffled, one, other)
+  keys_carry_over(compiled, shuffled, listed, other, one)
+  if one[turn].key == other[new_turn].key {
+    is_called_no_sooner(one, other, turn, new_turn)
+    is_called_no_sooner(other, one, new_turn, turn)
+  }
 }
