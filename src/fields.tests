@@ -38,6 +38,10 @@ test "a name's case, accents and spacing don't count" {
   expect field_of(:text).read(typed) == :text("jose o'neil")
 }
 
+test "a text with nothing to sort by is refused" {
+  expect field_of(:text).read(each("\u{200b}", "\u{301}", "\u{ad} \u{ad}")) fails Mistake { .. }
+}
+
 test "case doesn't count in any alphabet" {
   expect normalize("Ꞌ ᏣᎳᎩ") == normalize("ꞌ ꮳꮃꭹ")
   for code in 0..0x20000 {

@@ -250,15 +250,29 @@ fn hall_of(steps: [Step], people: [Person]) -> roster.Roster {
   roster.read(text, compiled(steps) else panic("mended rules are accepted"))
 }
 
-fn check_why(hall: roster.Roster, steps: [Step], ahead: Person, behind: Person) {
+fn check_why(hall: roster.Roster, steps: [Step], ahead: Person, behind: Person, keys: [Text]) {
   :sort(id, _, _, _) = steps[steps.size - 1].action else panic("the last rule is a `by`")
   (first, second) = (ahead.entry(id).cell, behind.entry(id).cell)
+  at = deciding_step(steps, ahead, behind)
   explanation = explain.between(hall, second, first)
   expect explanation.starts_with(
     "{ahead.name.cell} ({id.name} {first}) goes before {behind.name.cell} ({id.name} {second}).\n"
-      + "Rule {deciding_step(steps, ahead, behind) + 1},"
+      + "Rule {at + 1},"
   )
   expect explain.between(hall, first, second) == explanation
+
+  [_, outcomes, key_lines] = explanation.split_text("\n\n").map(section => section.lines())
+    else panic("it has three sections")
+  expect outcomes.size == at + 2 and outcomes[at + 1].ends_with("decides")
+  for index, step in steps[..at] {
+    applies = step.questions().all(question => ahead.answers(question))
+    expect outcomes[index + 1].ends_with(if applies { "tied" } else { "doesn't apply" })
+  }
+
+  for index, key in keys {
+    expect key_lines[index + 1].words().list()[2..].join(" ")
+      == "{key.split('-').list()[at + 1]} {key}"
+  }
 }
 
 fn check_order(steps: [Step], people: [Person]) {
@@ -278,7 +292,9 @@ fn check_order(steps: [Step], people: [Person]) {
       action = steps[deciding_step(steps, a, b)].action
       expect action.score(a) < action.score(b)
       expect rows[earlier][0] < rows[later][0]
-      if earlier == later - 1 { check_why(hall, steps, a, b) }
+      if earlier == later - 1 {
+        check_why(hall, steps, a, b, [rows[earlier][0], rows[later][0]])
+      }
     }
   }
 }

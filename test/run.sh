@@ -29,5 +29,14 @@ expect_text out 'Begin with 001 if card >= -4'
 expect_exit 2 "$PROGRAM" recipe missing
 expect_text err 'no such file or folder'
 
+expect_exit 2 "$PROGRAM" recipe rules --start 1 --start 2
+
+# A call list that was cut short mustn't pass for a whole one.
+if [ -c /dev/full ]; then
+  printf 'card,hours\n1,8\n' > roster
+  expect_exit 3 sh -c '"$PROGRAM" roster rules roster --start 1 > /dev/full'
+  expect_text err 'the output is incomplete'
+fi
+
 expect_exit 0 "$PROGRAM" --help
 expect_text out usage
