@@ -74,7 +74,6 @@ fn read_magnitude(whole: Str, fraction: Str, decimals: Decimals) -> Number? {
 
   kept = fraction.first_bytes(decimals)
   proof cutting_is_exact(whole.bytes, kept.bytes, fraction.bytes[kept.size..], decimals)
-  prove fraction.bytes == kept.bytes + fraction.bytes[kept.size..]
   if fraction.bytes[kept.size..].any(byte => byte != '0') { return none }
   digits = "0{whole}{kept.pad_end(decimals, '0')}"
   Number.of(try digits.parse_digits(10))
@@ -90,7 +89,6 @@ fn read_number(text: Str, decimals: Decimals) -> Number? {
   unsigned = text.strip_prefix("-") else text.trim_prefix("+")
   (whole, rest) = unsigned.cut('.')
   fraction = rest else ""
-  prove unsigned.bytes == without_sign(text.bytes)
   if whole.is_empty() and fraction.is_empty() { return none }
   magnitude = try read_magnitude(whole, fraction, decimals)
   if text.starts_with("-") { -magnitude } else { magnitude }
@@ -118,7 +116,6 @@ pub proof fn earlier_days_are_lower(a: time.Date, b: time.Date, number_a: Int, n
 
   time.date_text_round_trip(a, [])
   time.date_text_round_trip(b, [])
-  time.epoch_day_is_monotonic(a, b)
 }
 
 // What a text stands for. `normalize` is taken as given here, and is only tested.

@@ -134,7 +134,7 @@ pub fn decide(compiled: Recipe, a: Worker, b: Worker) -> Decision? {
   }
 
   for at, rule in compiled.rules {
-    invariant are_level(compiled.rules, at, a, b)
+    invariant are_level(compiled.rules, at, a, b)  // No earlier rule separates them.
 
     part_a = spell(encode_rule(rule, a))
     part_b = spell(encode_rule(rule, b))

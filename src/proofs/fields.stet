@@ -4,10 +4,6 @@ spec fn are_zeros(text: [u8]) -> Bool {
   every byte in text { byte == '0' }
 }
 
-proof fn digits_join(a: [u8], b: [u8]) {
-  claim are_digits(a + b) == (are_digits(a) and are_digits(b))
-}
-
 proof fn each_digit_is_one_char(digits: [u8]) {
   require are_digits(digits)
   claim digits.char_count() == digits.size
@@ -55,18 +51,15 @@ proof fn moving_the_point(whole: [u8], kept: [u8], dropped: [u8], number: Int, d
   value = value_of_digits(whole + kept, 10)
   prove value_of_digits(['0'] + whole + kept + zeros, 10) == value * Int(10).power(zeros.size) by {
     values_join(['0'], whole + kept)
-    values_join(['0'] + whole + kept, zeros)
     value_is_bounded(zeros)
   }
 
   if dropped.size == 0 {
     power_of_sum(10, zeros.size, kept.size)
-    factor_cancels(number, value * Int(10).power(zeros.size), Int(10).power(kept.size))
   } else {
     unit = Int(10).power(dropped.size)
-    digits_join(kept, dropped)
+    values_join(whole + kept, dropped)  // The dropped digits are a remainder, below one unit.
     value_is_bounded(dropped)
-    values_join(whole + kept, dropped)
     power_of_sum(10, dropped.size, kept.size)
     factor_cancels(
       number * unit,
@@ -86,10 +79,6 @@ proof fn cutting_is_exact(whole: [u8], kept: [u8], dropped: [u8], decimals: Int)
       == (are_zeros(dropped) and are_digits(digits) and number == value_of_digits(digits, 10))
   }
 
-  digits_join(kept, dropped)
-  digits_join(['0'], whole)
-  digits_join(['0'] + whole, kept)
-  digits_join(['0'] + whole + kept, repeated_byte('0', decimals - kept.char_count()))
   if are_digits(whole) and are_digits(kept + dropped) {
     each_digit_is_one_char(kept)
     prove every number: Number {
