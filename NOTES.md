@@ -22,6 +22,8 @@
 ## Other rules that a user would notice
 - A text is compared as a whole, by its UTF-8 bytes once it's normalized, and not by surname or by
   any language's alphabet. So Li comes before Li Na, and that before Lin.
+- Normalizing also respells some letters and signs, so Strauß is Strauss, and an en dash is a hyphen.
+  The recipe lists them all, if any field is a text.
 - Values that read alike aren't unique: 7 and 007, or José and JOSE.
 - Only an empty cell is missing. A missing value meets none of `<`, `<=`, `>` and `>=`, but does
   meet `is not 5`. Its place doesn't change with `descending` or `rotating`.

@@ -69,15 +69,47 @@ The roster is a comma-separated UTF-8 file, whose first row names the columns.
 
 ## What's proved
 
-These hold for all rules and workers, once they've been read. [src/order.stet](src/order.stet)
-defines the order, with no mention of keys.
+**The order,** for all rules once they've been parsed. [src/order.stet](src/order.stet) defines it,
+with no mention of keys.
 - One key sorts before another, byte by byte, exactly when the rules put that worker first.
+- A worker meets a condition exactly when their value is in the stated relation to it: `<`, `<=`,
+  `>`, `>=`, `is`, `is not`, `has` or `lacks`. A missing value meets none of the first four.
 - Accepted rules never tie two workers who differ in the final unique field, and never put workers
-  in a circle. No roster that repeats a value of that field is accepted.
-- The call list has each worker once, with their own key, in the rules' order.
-- The deciding rule that's found for `why` is the first that separates the two, and it favors the
-  one who's found to go first.
+  in a circle. They look only at declared fields.
+- The call list has each worker once, with their own key, in the rules' order. Moving the rows
+  around changes nobody's turn.
+- `why` finds a deciding rule for any two workers on the roster. It's the first that separates the
+  two who were named, and the one whom it favors has the lower key.
 
-These are only tested: reading rules, values and rosters; whether a worker meets a condition;
-printing the results; that the printed recipe gives the same keys; and sorts that aren't byte by
-byte (`sort -f`, `-d` and `-V`).
+**Values.**
+- A number that's accepted has exactly the value that was written. One that's digits, with at most
+  a sign and a point, is refused only if it would need more decimals or more than 18 digits.
+- A date is accepted just if it's a real day written as YYYY-MM-DD, and an earlier day ranks lower.
+- A choice is accepted just if it's listed, and ranks where it's listed.
+
+**A roster that's accepted.**
+- Each of the file's rows below the header, unless it's blank, becomes one worker.
+- That worker's values are those in the row, under the fields' headings. A value is missing only
+  if its field is optional and its cell is empty.
+- No unique field repeats a value.
+- The text for `roster --csv` has one line for each call, in order, with the key and the row that it
+  was made from, less any old `dispatch_key` column. The table has the same cells before it's
+  laid out.
+
+## What's only tested
+
+- **Turning the words of a rules file into rules,** such as that `not` or `descending` is noticed.
+  [src/model.tests](src/model.tests) compares what's printed with a plain model, for each kind of
+  rule and condition on each kind of field, and for generated lists of rules.
+- **What counts as the same:** a text's plain form, and whether a heading or a choice matches in
+  another case. The proofs take those as given.
+- **That a valid roster is accepted,** and that a `when` is taken as settled wherever this page says
+  that it is.
+- **That the printed recipe gives the printed keys.** A [clerk](src/clerk.tests) builds them from
+  just the recipe and the cells, and follows its words on texts for every Unicode character.
+- **The rest of the output:** the table's layout, the words of `why` and of refusals, the command
+  line, reading files and printing.
+- **Sorts that aren't byte by byte:** `sort -f`, `-d` and `-V`. No spreadsheet has been tried.
+
+The program isn't proved never to crash. A few indexes and sums are checked as it runs, and would
+stop it with code 101.
