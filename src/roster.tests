@@ -58,3 +58,8 @@ test "each field needs exactly one column" {
   expect complaint("Card,{headings}") == (none, "more than one column is named card")
   expect roster_of(headings).workers.is_empty()
 }
+
+test "ditto marks don't hide the worker between them" {
+  expect complaint("card,name,hours,skills,gang\n6,Lu,,,night\n7,Li,,,\"\n8,Lin,,,\"\n")
+    == (3, "a quote runs on into what looks like another row. Remove the quote or the line break")
+}
