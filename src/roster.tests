@@ -63,3 +63,24 @@ test "ditto marks don't hide the worker between them" {
   expect complaint("card,name,hours,skills,gang\n6,Lu,,,night\n7,Li,,,\"\n8,Lin,,,\"\n")
     == (3, "a quote runs on into what looks like another row. Remove the quote or the line break")
 }
+
+table Note | cell: Str {
+  plain    | "x"
+  ditto    | `"`
+  opening  | `"Big Joe`
+  closing  | `6 ft 2"`
+}
+
+test "wherever quotes stray, a roster is refused or has everyone who was typed" {
+  var text = ""
+  for middle in ["card,name,hours,skills", "7,Li,,", "8,Lin,,"] {
+    text += "{each(Note.all).cell},{middle},{each(Note.all).cell.upper_ascii()}\n"
+  }
+
+  hall = roster_of(text) catch _ {
+    expect text.has('"')
+    return
+  }
+
+  expect (text, hall.workers.size) == (text, 2)
+}
