@@ -6,6 +6,9 @@
 - **What does a conditional rule say about two workers, when only one meets the condition?**
   Skipping the rule can put three workers in a circle, and favoring either invents a rule. So
   such rules are refused, until an earlier rule separates the two kinds of worker.
+- **May a cell have line breaks?** Taken as yes, unless two of the row's lines each have as many
+  commas as a whole row. That's refused, since it's how two stray quotes, such as ditto marks, hide
+  a worker. Refusing every line break would be simpler, but would turn away more real notes.
 - **Who advances the rotating number?** The dispatcher, who gives it on each run. Nothing is saved.
 
 ## Rules that must always hold

@@ -173,6 +173,18 @@ fn read_table(text: Str) -> (List<Text>, List<Row>) {
   (reader.names, rows)
 }
 
+// CSV takes all that's between two stray quotes, such as ditto marks, for one cell, and so joins
+// their rows into one. Unlike a note of several lines, that has a whole row's commas on each line.
+fn demand_single_row(line: Int?, cells: [Text], width: Size) {
+  if not cells.any(cell => cell.has('\n')) { return }
+  if cells.join(",").lines().count(typed => typed.count(",") >= width - 1) > 1 {
+    fail Problem {
+      line,
+      message: "a quote runs on into what looks like another row. Remove the quote or the line break",
+    }
+  }
+}
+
 fn demand_unique(field: Field, workers: [Worker], rows: [Row]) {
   claim succeeds == all_differ(workers, field)
 
@@ -197,6 +209,10 @@ pub fn read(text: Str, take compiled: Recipe) -> Roster {
   (header, rows) = read_table(text) catch e {
     fail Problem { line: e.line, message: "{e.kind.message()}" }
   }
+
+  // A header that has taken in every row may be wider than any of them.
+  demand_single_row(none, header, if rows.is_empty() { 1 } else { header.size })
+  for row in rows { demand_single_row(row.line, row.cells, header.size) }
 
   columns = compiled.fields.map(field => find_column(header, field))
   workers = rows.map(row => read_worker(columns, row.cells) catch mistake {

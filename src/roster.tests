@@ -84,3 +84,8 @@ test "wherever quotes stray, a roster is refused or has everyone who was typed" 
 
   expect (text, hall.workers.size) == (text, 2)
 }
+
+test "a note may have both line breaks and commas" {
+  text = "note,{headings}\"12 Dock St,\nOakland, CA\",7,\"Li, Na\",,\"crane,\nwinch\"\n"
+  expect roster_of(text).workers.size == 1
+}
