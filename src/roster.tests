@@ -89,3 +89,8 @@ test "a note may have both line breaks and commas" {
   text = "note,{headings}\"12 Dock St,\nOakland, CA\",7,\"Li, Na\",,\"crane,\nwinch\"\n"
   expect roster_of(text).workers.size == 1
 }
+
+test "a line of spaces at the end, or a blank row above the header, is ignored" {
+  text = each("{headings}7,Li,,\n \n", ",,,\n{headings}7,Li,,\n")
+  expect complaint(text) == (none, "accepted")
+}
