@@ -141,14 +141,13 @@ pub spec fn are_cells_of(cells: [Text], record: [List<u8>]) -> Bool {
   cells.size == record.size and every at in 0..cells.size { cells[at].bytes == record[at] }
 }
 
-// The header is the file's first record, and the rows are all the others that aren't blank.
+// Of the file's records that aren't blank, the header is the first and the rows are all the others.
 pub spec fn is_whole_file(header: [Text], rows: [Row], text: [u8]) -> Bool {
-  records = csv.table_of(csv.without_bom(text, true), ',')
+  records = filled_records(csv.without_bom(text, true))
   if records.size == 0 { return header.size == 0 and rows.size == 0 }
-  filled = records[1..].filter(record => is_filled(record))
   are_cells_of(header, records[0])
-    and rows.size == filled.size
-    and every at in 0..rows.size { are_cells_of(rows[at].cells, filled[at]) }
+    and rows.size == records.size - 1
+    and every at in 0..rows.size { are_cells_of(rows[at].cells, records[at + 1]) }
 }
 
 fn read_table(text: Str) -> (List<Text>, List<Row>) {

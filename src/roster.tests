@@ -94,3 +94,11 @@ test "a line of spaces at the end, or a blank row above the header, is ignored" 
   text = each("{headings}7,Li,,\n \n", ",,,\n{headings}7,Li,,\n")
   expect complaint(text) == (none, "accepted")
 }
+
+test "a blank row of any width, anywhere, changes nobody" {
+  var lines: List<Text> = [headings.trim(), "7,Li,,", "8,Lin,4,crane"]
+  workers = roster_of(lines.join("\n")).workers
+  cell: Text = each("", " ", "\t", "\u{a0}", `""`)
+  lines.insert(each(0..=3), List.filled(each(1..=6), cell).join(","))
+  expect roster_of(lines.join("\n")).workers == workers
+}
