@@ -150,15 +150,14 @@ pub spec fn is_whole_file(header: [Text], rows: [Row], text: [u8]) -> Bool {
     and every at in 0..rows.size { are_cells_of(rows[at].cells, records[at + 1]) }
 }
 
-fn read_table(text: Str) -> (List<Text>, List<Row>) {
-  claim if succeeds { is_whole_file(result.0, result.1, text.bytes) }
+fn read_filled_rows(text: Str) -> List<Row> {
+  spec filled = filled_records(csv.without_bom(text.bytes, true))
   claim if succeeds {
-    every row in result.1 { row.cells.size == result.0.size }
+    result.size == filled.size
+      and every at in 0..result.size { are_cells_of(result[at].cells, filled[at]) }
   }
 
-  var reader = csv.named_reader(text, ','), rows = List<Row>()
-  proof csv.table_splits_at_first_record(reader.names, csv.without_bom(text.bytes, true), ',')
-  spec filled = filled_records(reader.remaining())
+  var reader = csv.reader(text, ','), rows = List<Row>()
   while reader.next() {
     invariant rows.size <= filled.size and filled[rows.size..] == filled_records(reader.remaining())
     invariant every at in 0..rows.size { are_cells_of(rows[at].cells, filled[at]) }
@@ -169,19 +168,47 @@ fn read_table(text: Str) -> (List<Text>, List<Row>) {
     rows.push(Row { line: reader.line, cells: reader.row })
   }
 
-  (reader.names, rows)
+  rows
 }
 
 // CSV takes all that's between two stray quotes, such as ditto marks, for one cell, and so joins
 // their rows into one. Unlike a note of several lines, that has a whole row's commas on each line.
-fn demand_single_row(line: Int?, cells: [Text], width: Size) {
-  if not cells.any(cell => cell.has('\n')) { return }
-  if cells.join(",").lines().count(typed => typed.count(",") >= width - 1) > 1 {
+fn demand_single_row(row: Row, width: Size) {
+  if not row.cells.any(cell => cell.has('\n')) { return }
+  if row.cells.join(",").lines().count(typed => typed.count(",") >= width - 1) > 1 {
     fail Problem {
-      line,
-      message: "a quote runs on into what looks like another row. Remove the quote or the line break",
+      line: row.line,
+      message: "a quote runs on into what looks like another row. "
+        + "Remove the quote or the line break",
     }
   }
+}
+
+fn read_table(text: Str) -> (List<Text>, List<Row>) {
+  claim if succeeds { is_whole_file(result.0, result.1, text.bytes) }
+  claim if succeeds {
+    every row in result.1 { row.cells.size == result.0.size }
+  }
+
+  var rows = read_filled_rows(text) catch e {
+    fail Problem { line: e.line, message: "{e.kind.message()}" }
+  }
+
+  if rows.is_empty() { return ([], []) }
+  header = rows.remove(0)
+  width = header.cells.size
+
+  // A header that has taken in every row may be wider than any of them.
+  demand_single_row(header, if rows.is_empty() { 1 } else { width })
+  for row in rows {
+    if row.cells.size != width {
+      fail Problem { line: row.line, message: "{csv.ErrorKind.wrong_cell_count.message()}" }
+    }
+
+    demand_single_row(row, width)
+  }
+
+  (header.cells, rows)
 }
 
 fn demand_unique(field: Field, workers: [Worker], rows: [Row]) {
@@ -205,14 +232,7 @@ pub fn read(text: Str, take compiled: Recipe) -> Roster {
     }
   }
 
-  (header, rows) = read_table(text) catch e {
-    fail Problem { line: e.line, message: "{e.kind.message()}" }
-  }
-
-  // A header that has taken in every row may be wider than any of them.
-  demand_single_row(none, header, if rows.is_empty() { 1 } else { header.size })
-  for row in rows { demand_single_row(row.line, row.cells, header.size) }
-
+  (header, rows) = read_table(text)
   columns = compiled.fields.map(field => find_column(header, field))
   workers = rows.map(row => read_worker(columns, row.cells) catch mistake {
     fail Problem { line: row.line, message: mistake.message }
