@@ -77,3 +77,12 @@ test "--start is needed exactly when a rule uses it" {
   expect complaint("by card rotating from --start", "x").starts_with("--start: card must be")
   expect complaint("by card rotating from 4", "5").starts_with("--start was given")
 }
+
+test "a comment doesn't take the end of a value" {
+  expect complaint("field gang: text\nfirst if gang is pier#4")
+    == "`#` touches `pier`. Put a space before a comment, or quotes around a value with `#` in it"
+}
+
+test "a comment doesn't take the rule below it" {
+  expect complaint("# steady hands first\rby class") == "a line has to end with LF or CR LF"
+}
