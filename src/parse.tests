@@ -86,3 +86,24 @@ test "a comment doesn't take the end of a value" {
 test "a comment doesn't take the rule below it" {
   expect complaint("# steady hands first\rby class") == "a line has to end with LF or CR LF"
 }
+
+test "whatever is in the middle of a value, it's read whole or refused" {
+  for code in 0..0x3000 {
+    typed = "a{Char.of(u32(code)) else continue}4"
+    rule = rule_of("field gang: text\nby gang rotating from {typed}") catch _ { continue }
+    expect rule.ordering is :by(sorting) and sorting.start == :text(fields.normalize(typed))
+  }
+}
+
+test "however lines end, every rule is read or the file is refused" {
+  line_ends: List<Text> = ["\n", "\r\n", "\r", "\u{b}", "\u{c}", "\u{85}", "\u{2028}", "\u{2029}"]
+  var text = "{declarations}\n"
+  for rule in ["by class", "by card"] { text += "{each("", " # why")}{each(line_ends)}{rule}" }
+
+  book = rulebook(text) catch _ {
+    expect text.lines().any(line => line_ends.any(end => line.contains(end)))
+    return
+  }
+
+  expect book.rules.size == 2
+}
