@@ -35,6 +35,8 @@
 - `--start` is refused if no rule uses it, and has no default, so a stale one is never used.
 - Keywords, fields, choices and column headings match in either case. Spaces around a cell, and
   blank rows, are ignored.
+- In a rules file, lines end with LF or CR LF, and any other line break inside one is refused. So is
+  a `#` that touches the word before it, since it might or might not begin a comment.
 - One bad row refuses the whole roster, and only the first mistake is reported.
 - The keyed roster keeps undeclared columns, but replaces one named `dispatch_key`. Its CSV has each
   cell as it was written, even one that a spreadsheet would run as a formula.

@@ -1,5 +1,6 @@
 // Splits one line of a rules file into words, quoted texts and signs.
 import scan
+import unicode
 import ./fields { Mistake }
 
 // A quoted text is never a keyword, so "missing" can be the name of a class.
@@ -13,12 +14,26 @@ fn is_in_word(char: Char) -> Bool {
   not char.is_space() and char is not '<' | '>' | '=' | ',' | ':' | '"' | '#'
 }
 
+fn is_line_break(char: Char) -> Bool { char is '\n'..='\r' | '\u{85}' | '\u{2028}' | '\u{2029}' }
+
+fn scan_word(edit scanner: scan.Scanner) -> Text {
+  word: Text = scanner.eat_chars_while(is_in_word)
+  if scanner.rest.starts_with("#") {
+    fail Mistake {
+      message: "`#` touches `{word}`. "
+        + "Put a space before a comment, or quotes around a value with `#` in it",
+    }
+  }
+
+  word
+}
+
 fn scan_token(edit scanner: scan.Scanner) -> Token {
   for sign in signs {
     if scanner.eat(sign) { return :sign(sign) }
   }
 
-  if not scanner.eat("\"") { return :word(scanner.eat_chars_while(is_in_word)) }
+  if not scanner.eat("\"") { return :word(scan_word(edit scanner)) }
 
   text = scanner.eat_until('"').trim()
   if not scanner.eat("\"") { fail Mistake { message: "a quote isn't closed" } }
@@ -30,6 +45,11 @@ fn scan_token(edit scanner: scan.Scanner) -> Token {
 }
 
 pub fn Tokens.new(line: Str) -> Tokens {
+  // An editor may show this as two lines, while a comment on the first would hide the second.
+  if unicode.trim(line).char_list().any(is_line_break) {
+    fail Mistake { message: "a line has to end with LF or CR LF" }
+  }
+
   var scanner = scan.new(line), remaining = Deque<Token>()
   loop {
     _ = scanner.eat_chars_while(char => char.is_space())
