@@ -107,3 +107,15 @@ test "however lines end, every rule is read or the file is refused" {
 
   expect book.rules.size == 2
 }
+
+test "a word processor's quotes don't become part of a text" {
+  expect complaint("field gang: text\nfirst if gang is “night”")
+    == `only straight double quotes (") can go around a name or a value, but found “night”`
+}
+
+test "a keyword doesn't become a text" {
+  expect complaint("field gang: optional text\nfirst if gang >= --start")
+    == "expected a value, but found `--start`"
+  expect complaint("field gang: optional text\nfirst if gang > missing")
+    == "expected a value, but found `missing`"
+}
