@@ -119,3 +119,29 @@ test "a keyword doesn't become a text" {
   expect complaint("field gang: optional text\nfirst if gang > missing")
     == "expected a value, but found `missing`"
 }
+
+const places_for_a_value: List<Text> = [
+  "first if gang is",
+  "first if gang is not day or",
+  "last if gang <",
+  "by gang rotating from",
+]
+
+test "wherever a value goes, its quotes are left out of it or refused" {
+  place = "field gang: text\n{each(places_for_a_value)}"
+  marks = "\"'`‘’‚“”„«»‹›".char_list()
+  for opening in marks {
+    for closing in marks {
+      rule = rule_of("{place} {opening}night{closing}") catch _ { continue }
+      expect rule == rule_of("{place} night")
+    }
+  }
+}
+
+test "wherever a value goes, a word that can stand for one is a text only in quotes" {
+  place = "field gang: text\n{each(places_for_a_value)}"
+  word = each("missing", "MISSING", "--start")
+  literal = rule_of("{place} \"{word}\"")
+  bare = rule_of("{place} {word}") catch _ { return }
+  expect bare != literal
+}
