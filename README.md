@@ -55,8 +55,9 @@ Put `optional` before the kind if a cell may be empty, or `unique` if everyone h
 | `when CONDITION and CONDITION: RULE` | by that rule, if both workers meet every condition |
 
 Conditions are `class is A or B`, `class is not casual`, `hours is missing`, `skills has crane`,
-`skills lacks crane`, and `hours < 40` with `<`, `<=`, `>` or `>=`. Quote a name or a value that has
-spaces or signs in it.
+`skills lacks crane`, and `hours < 40` with `<`, `<=`, `>` or `>=`. Put straight double quotes around a
+name or a value that has spaces or signs in it, and around a value that's spelled `missing`, `not`
+or `--start`.
 
 Rules are refused unless:
 - **The last one is `by` a unique field,** with no `when`. Otherwise two workers could be left tied.

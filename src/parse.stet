@@ -110,7 +110,7 @@ fn parse_alternatives(edit line: Tokens, field: Field) -> Condition {
       demand_optional(field)
       or_missing = true
     } else {
-      listed.push(field.read(line.next_text("a value")))
+      listed.push(field.read(line.next_value("a value")))
     }
 
     if not line.eat("or") { return among(field, listed, or_missing, is_negated) }
@@ -124,14 +124,14 @@ fn Parser.condition(self, edit line: Tokens) -> Condition {
   if field.kind is :any_of(_) {
     is_negated = line.eat("lacks")
     if not is_negated and not line.eat("has") { fail line.expected("`has` or `lacks`") }
-    return Condition { field, test: :has(field.read(line.next_text("a value"))), is_negated }
+    return Condition { field, test: :has(field.read(line.next_value("a value"))), is_negated }
   }
 
   if line.eat("is") { return parse_alternatives(edit line, field) }
 
   for comparison in Comparison.all {
     if line.eat(comparison.sign) {
-      return comparing(field, comparison, field.read(line.next_text("a value")))
+      return comparing(field, comparison, field.read(line.next_value("a value")))
     }
   }
 
@@ -140,7 +140,7 @@ fn Parser.condition(self, edit line: Tokens) -> Condition {
 
 fn Parser.rotation_start(edit self, edit line: Tokens, field: Field) -> Value {
   line.demand("from")
-  if not line.eat("--start") { return field.read(line.next_text("a value or `--start`")) }
+  if not line.eat("--start") { return field.read(line.next_value("a value or `--start`")) }
   @has_used_start = true
   start = @start else fail Mistake { message: "give the {field.name} to rotate from, with --start" }
   field.read(start) catch mistake { fail Mistake { message: "--start: {mistake.message}" } }

@@ -16,8 +16,18 @@ fn is_in_word(char: Char) -> Bool {
 
 fn is_line_break(char: Char) -> Bool { char is '\n'..='\r' | '\u{85}' | '\u{2028}' | '\u{2029}' }
 
+fn is_other_quote(char: Char) -> Bool {
+  char is '\'' | '`' | '‘'..='\u{201f}' | '«' | '»' | '‹' | '›'
+}
+
 fn scan_word(edit scanner: scan.Scanner) -> Text {
   word: Text = scanner.eat_chars_while(is_in_word)
+  if word.char_list().first() is some(first) and is_other_quote(first) {
+    fail Mistake {
+      message: "only straight double quotes (\") can go around a name or a value, but found {word}",
+    }
+  }
+
   if scanner.rest.starts_with("#") {
     fail Mistake {
       message: "`#` touches `{word}`. "
@@ -93,8 +103,18 @@ pub fn Tokens.next_text(edit self, wanted: Str) -> Text {
   text
 }
 
+// A text field would accept any word, so these count as values only in quotes.
+fn is_reserved(word: Str) -> Bool {
+  ["missing", "not", "--start"].any(keyword => word.equals_no_case_ascii(keyword))
+}
+
+pub fn Tokens.next_value(edit self, wanted: Str) -> Text {
+  if @remaining.first() is some(:word(next)) and is_reserved(next) { fail @expected(wanted) }
+  @next_text(wanted)
+}
+
 // Adds quotes to a name or a value that would be misread without them.
 pub fn quote(text: Str) -> Text {
-  is_keyword = ["missing", "not", "--start"].any(keyword => text.equals_no_case_ascii(keyword))
-  if is_keyword or not text.char_list().all(is_in_word) { "\"{text}\"" } else { text }
+  is_one_word = text.char_list().all(char => is_in_word(char) and not is_other_quote(char))
+  if is_one_word and not is_reserved(text) { text } else { "\"{text}\"" }
 }
