@@ -17,3 +17,8 @@ test "quotes protect keywords, signs and spaces" {
   expect line.next_text("a value") == "card #, old"
   expect Tokens(each(`by "card`, `by ""`)) fails Mistake { .. }
 }
+
+test "spaces at the ends of a quoted text are dropped, as they are from a cell" {
+  var line = Tokens("\"\u{a0}casual \u{a0}\"")
+  expect line.next_text("a choice") == "casual"
+}
