@@ -45,7 +45,7 @@ fn scan_token(edit scanner: scan.Scanner) -> Token {
 
   if not scanner.eat("\"") { return :word(scan_word(edit scanner)) }
 
-  text = scanner.eat_until('"').trim()
+  text = unicode.trim(scanner.eat_until('"'))
   if not scanner.eat("\"") { fail Mistake { message: "a quote isn't closed" } }
   if text.is_empty() {
     fail Mistake { message: "there's nothing between the quotes" }
