@@ -141,7 +141,6 @@ test "wherever a value goes, its quotes are left out of it or refused" {
 test "wherever a value goes, a word that can stand for one is a text only in quotes" {
   place = "field gang: text\n{each(places_for_a_value)}"
   word = each("missing", "MISSING", "--start")
-  literal = rule_of("{place} \"{word}\"")
-  bare = rule_of("{place} {word}") catch _ { return }
-  expect bare != literal
+  expect complaint("{place} \"{word}\"") == "accepted"
+  expect rule_of("{place} {word}") fails Problem { .. }
 }
