@@ -169,3 +169,12 @@ test "a reader that goes away ends the tool with 141" with scenarios {
     expect process.wait_for_exit(1m) == 141
   })
 }
+
+test "a field that's named like the key isn't dropped from the keyed roster" with scenarios {
+  with_hall(() => {
+    write_file("rules", "field Dispatch_Key: unique number\nby dispatch_key")
+    write_file("roster", "dispatch_key,name\n7,Li\n")
+    expect run_command("roster rules roster --csv")
+      == refused("roster: the new keys would replace Dispatch_Key. Give that field another name")
+  })
+}
