@@ -20,6 +20,13 @@ spec fn shown(hall: Roster, cells: [Text]) -> [Text] {
   cells_at(cells, kept_positions(hall.header))
 }
 
+// Leaving out old keys never loses a column that the rules declare.
+pub proof fn every_field_is_shown(hall: Roster) {
+  claim every field in hall.compiled.fields {
+    any at in kept_positions(hall.header) { is_named(hall.header[at], field.name) }
+  }
+}
+
 spec fn csv_line(first: Text, rest: [Text]) -> [u8] {
   csv.format_row([first] + rest, rest.size + 1, ',') + ['\n']
 }
