@@ -2,9 +2,7 @@
 import csv
 import unicode
 import ./calls
-import ./roster { Roster, is_named }
-
-const key_heading = "dispatch_key"
+import ./roster { Roster, is_named, key_heading }
 
 spec fn kept_positions(header: [Text]) -> [Int] {
   range_list(0, header.size)

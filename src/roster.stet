@@ -9,6 +9,9 @@ import ./parse { Problem }
 import ./recipe { Recipe }
 import ./values { Value }
 
+// The keyed roster replaces any column that has this heading.
+pub const key_heading = "dispatch_key"
+
 // A row as it was written, including the columns that the rules don't declare.
 pub data Row { line: Int, cells: List<Text> }
 
@@ -19,6 +22,11 @@ pub type Roster {
   pub readonly workers: List<Worker>,
 }
   claim all_differ(@workers, @compiled.id_field)
+  claim every field in @compiled.fields {
+    any at in 0..@header.size {
+      is_named(@header[at], field.name) and not is_named(@header[at], key_heading)
+    }
+  }
 
   // There's one worker for each row, with that row's values.
   claim @workers.size == @rows.size and every at in 0..@rows.size {
@@ -71,12 +79,20 @@ fn find_column(header: [Text], field: Field) -> Column {
     result.field == field
       and 0 <= result.position < header.size
       and is_named(header[result.position], field.name)
+      and not is_named(header[result.position], key_heading)
   }
 
   position = header.find_where(heading => is_named(heading, field.name))
     else fail Problem { line: none, message: "no column is named {field.name}" }
   if header.count(heading => is_named(heading, field.name)) > 1 {
     fail Problem { line: none, message: "more than one column is named {field.name}" }
+  }
+
+  if is_named(header[position], key_heading) {
+    fail Problem {
+      line: none,
+      message: "the new keys would replace {field.name}. Give that field another name",
+    }
   }
 
   Column { field, position }
