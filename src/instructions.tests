@@ -48,3 +48,20 @@ test "the recipe's words hold where a character could affect its neighbor" {
     }
   }
 }
+
+test "a rule is refused if the recipe couldn't print it" {
+  expect steps_of("first if name is a\u{1}b") fails parse.Problem {
+    message: "\"a\u{1}b\" has a control character, which the recipe can't print",
+    ..,
+  }
+}
+
+test "quotation marks inside a text don't make it read as two" {
+  expect steps_of(`first if name is "a” or “b"`)
+    == [`Write 001 if name is "a” or ”b", and otherwise 002.`]
+}
+
+test "a start that's called missing doesn't read as an empty cell" {
+  expect steps_of("field papers: one of filed, missing\nby papers rotating from \"missing\"")[0]
+    == `Begin with 001 if papers >= "missing", and otherwise with 002.`
+}
