@@ -1,4 +1,5 @@
 import ./clerk { Clerk }
+import ./conditions { comparing }
 import ./parse
 
 fn steps_of(line: Str) -> List<Text> {
@@ -64,4 +65,37 @@ test "quotation marks inside a text don't make it read as two" {
 test "a start that's called missing doesn't read as an empty cell" {
   expect steps_of("field papers: one of filed, missing\nby papers rotating from \"missing\"")[0]
     == `Begin with 001 if papers >= "missing", and otherwise with 002.`
+}
+
+const awkward_words: List<Text> = ["missing", "not", "--start", " or "]
+const awkward_chars = "\"“”\u{ff02}\u{2033}'#:,< \u{1}\t\u{7f}\u{a0}\u{200f}\u{202e}Éa"
+
+test "whatever is in a name or a value, the recipe's rules read back as the same rules" {
+  place = each(0..3)
+  awkward = awkward_words + awkward_chars.char_list().map(char => "{char}")
+  for first in awkward {
+    for second in awkward {
+      typed = first + second
+      (field, kind, start): (Text, Text, Text) = match place {
+        0 => ("\"{typed}\"", "number", "1")
+        1 => ("x", "one of \"{typed}\"", typed)
+        else => ("x", "text", typed)
+      }
+
+      declaration = "field {field}: unique {kind}\n"
+      book = parse.rulebook("{declaration}by {field} rotating from --start", start) catch _ {
+        expect typed != "Éa"
+        continue
+      }
+
+      [heading, begin, ..] = of(recipe.compile(book.fields, book.rules)).lines()[6..]
+        else panic("a rotation has a step of its own")
+      expect parse.rulebook(declaration + heading.trim_prefix("Rule 1: ")) == book
+
+      clause = begin.trim_prefix("  Begin with 001 ").trim_suffix(", and otherwise with 002.")
+      reached = comparing(book.fields[0], :at_least, book.fields[0].read(start))
+      expect parse.rulebook("{declaration}first {clause}").rules[0].ordering
+        == :put(:first, reached)
+    }
+  }
 }
