@@ -37,6 +37,9 @@
   blank rows, are ignored.
 - In a rules file, lines end with LF or CR LF, and any other line break inside one is refused. So is
   a `#` that touches the word before it, since it might or might not begin a comment.
+- The recipe has to be able to print the rules. So a control character or a direction mark is
+  refused in a field's name, in a choice, and in a rule's text once that's normalized.
 - One bad row refuses the whole roster, and only the first mistake is reported.
-- The keyed roster keeps undeclared columns, but replaces one named `dispatch_key`. Its CSV has each
-  cell as it was written, even one that a spreadsheet would run as a formula.
+- The keyed roster keeps undeclared columns, but replaces one named `dispatch_key`. If that's a
+  declared field, the roster is refused. The CSV has each cell as it was written, even one that a
+  spreadsheet would run as a formula.

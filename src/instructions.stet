@@ -1,5 +1,6 @@
 // Prints a recipe, in enough detail to build a key by hand or in another program.
 import printf
+import ./conditions { comparing }
 import ./fields { Field, normalize }
 import ./groups { Group, byte_base, end_of_text, number_base }
 import ./keys { early, late, missing_first, missing_last, not_applicable }
@@ -45,8 +46,8 @@ fn sorting_steps(sorting: Sorting) -> List<Text> {
   }
 
   if sorting.start is some(start) {
-    sign = if sorting.is_descending { "<=" } else { ">=" }
-    test = "{field.name} {sign} {field.show(start)}"
+    reached = comparing(field, if sorting.is_descending { :at_most } else { :at_least }, start)
+    test = wording.of_condition(reached)
     steps.push("Begin with {digits([early])} if {test}, and otherwise with {digits([late])}.")
   }
 
@@ -57,8 +58,8 @@ fn sorting_steps(sorting: Sorting) -> List<Text> {
 fn rule_steps(rule: Rule) -> List<Text> {
   var steps = List<Text>()
   if not rule.conditions.is_empty() {
-    conditions = wording.of_conditions(rule.conditions)
-    steps.push("Go on only if {conditions}. Otherwise the part is just {digits([not_applicable])}.")
+    needed = wording.of_conditions(rule.conditions)
+    steps.push("Go on only if {needed}. Otherwise the part is just {digits([not_applicable])}.")
   }
 
   match rule.ordering {

@@ -1,5 +1,4 @@
 import ./clerk { Clerk }
-import ./conditions { comparing }
 import ./parse
 
 fn steps_of(line: Str) -> List<Text> {

@@ -18,11 +18,24 @@ type Parser {
   claim have_own_names(@declared)
   claim every rule in @rules { reads_only(rule, @declared) }
 
+fn demand_printable(text: Str) {
+  if text.char_list().any(char => char.is_unsafe_to_print()) {
+    fail Mistake { message: "{text} has a control character, which the recipe can't print" }
+  }
+}
+
+fn read_value(field: Field, text: Str) -> Value {
+  value = field.read(text)
+  demand_printable(field.show(value))
+  value
+}
+
 fn parse_choices(edit line: Tokens) -> List<Text> {
   line.demand("of")
   var choices = List<Text>()
   loop {
     choice = line.next_text("a choice")
+    demand_printable(choice)
     if choices.any(other => text_search.equals_no_case(other, choice)) {
       fail Mistake { message: "{choice} is listed twice" }
     }
@@ -75,6 +88,7 @@ fn Parser.declaration(self, edit line: Tokens) -> Field {
   }
 
   name = line.next_text("a field's name")
+  demand_printable(name)
   if @find(name) is not none { fail Mistake { message: "{name} is declared twice" } }
   line.demand(":")
   presence = parse_presence(edit line)
@@ -110,7 +124,7 @@ fn parse_alternatives(edit line: Tokens, field: Field) -> Condition {
       demand_optional(field)
       or_missing = true
     } else {
-      listed.push(field.read(line.next_value("a value")))
+      listed.push(read_value(field, line.next_value("a value")))
     }
 
     if not line.eat("or") { return among(field, listed, or_missing, is_negated) }
@@ -124,14 +138,18 @@ fn Parser.condition(self, edit line: Tokens) -> Condition {
   if field.kind is :any_of(_) {
     is_negated = line.eat("lacks")
     if not is_negated and not line.eat("has") { fail line.expected("`has` or `lacks`") }
-    return Condition { field, test: :has(field.read(line.next_value("a value"))), is_negated }
+    return Condition {
+      field,
+      test: :has(read_value(field, line.next_value("a value"))),
+      is_negated,
+    }
   }
 
   if line.eat("is") { return parse_alternatives(edit line, field) }
 
   for comparison in Comparison.all {
     if line.eat(comparison.sign) {
-      return comparing(field, comparison, field.read(line.next_value("a value")))
+      return comparing(field, comparison, read_value(field, line.next_value("a value")))
     }
   }
 
@@ -140,10 +158,13 @@ fn Parser.condition(self, edit line: Tokens) -> Condition {
 
 fn Parser.rotation_start(edit self, edit line: Tokens, field: Field) -> Value {
   line.demand("from")
-  if not line.eat("--start") { return field.read(line.next_value("a value or `--start`")) }
+  if not line.eat("--start") {
+    return read_value(field, line.next_value("a value or `--start`"))
+  }
+
   @has_used_start = true
   start = @start else fail Mistake { message: "give the {field.name} to rotate from, with --start" }
-  field.read(start) catch mistake { fail Mistake { message: "--start: {mistake.message}" } }
+  read_value(field, start) catch mistake { fail Mistake { message: "--start: {mistake.message}" } }
 }
 
 fn Parser.sorting(edit self, edit line: Tokens) -> Sorting {

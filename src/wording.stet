@@ -8,7 +8,10 @@ import ./values { Value }
 
 fn literal(field: Field, value: Value?) -> Text {
   known = value else return "missing"
-  if known is :text(_) { field.show(known) } else { quote(field.show(known)) }
+  :text(plain) = known else return quote(field.show(known))
+
+  // A straight quote would seem to end the text. A curly one has the same plain form.
+  field.show(:text(plain.replace("\"", "”")))
 }
 
 table comparison_sign(or_equal: Bool, is_negated: Bool) -> Str {
