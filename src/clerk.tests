@@ -176,7 +176,7 @@ fn lists(cell: Str, choice: Str) -> Bool {
 fn Clerk.meets(self, cells: Cells, clause: Str) -> Bool {
   (column, some(test)) = clause.cut(' ') else panic("not a condition")
   (verb, some(value)) = test.cut(' ') else panic("not a condition")
-  cell = cells[column].trim()
+  cell = cells[column]
   if verb == "has" { return lists(cell, unquoted(value)) }
   if verb == "lacks" { return not lists(cell, unquoted(value)) }
   if verb == "is" {
@@ -202,12 +202,12 @@ fn Clerk.written(self, cells: Cells, instruction: Str) -> List<Int> {
   if instruction.strip_suffix(", FLIPPED") is some(rest) { return flipped(@written(cells, rest)) }
   if instruction.strip_suffix(" as TEXT") is some(column) { return @as_text(cells[column]) }
   if instruction.strip_suffix(", in the form YYYYMMDD, as a NUMBER") is some(column) {
-    return as_number(shifted(cells[column].trim().replace("-", ""), 0))
+    return as_number(shifted(cells[column].replace("-", ""), 0))
   }
 
   if instruction.strip_suffix(" as a NUMBER") is some(amount) {
     (column, factor) = amount.cut_text(" times ")
-    return as_number(shifted(cells[column].trim(), (factor else "1").count("0")))
+    return as_number(shifted(cells[column], (factor else "1").count("0")))
   }
 
   if instruction.cut_text(", and otherwise ") is (first, some(other)) {

@@ -52,6 +52,15 @@ test "the recipe says how to spell names that have more than accents" with scena
   })
 }
 
+test "the recipe says what to do with a cell that has only a space" with scenarios {
+  with_hall(() => {
+    fields = "field card: unique number\nfield gang: optional text"
+    write_file("rules", "{fields}\nby gang, missing last\nby card")
+    write_file("roster", "card,gang\n7, \n")
+    check_by_hand()
+  })
+}
+
 fn called_cards(start: Int) -> Text {
   rows = csv.rows(run_command("roster rules roster --csv --start {start}").stdout, ',')
   rows[1..].map(row => row[1]).join(" ")
