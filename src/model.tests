@@ -244,9 +244,12 @@ fn Person.cells(self) -> List<Text> {
   Column.all.map(column => @entry(column).cell) + [@skills.cell]
 }
 
-fn hall_of(steps: [Step], people: [Person]) -> roster.Roster {
+fn hall_of(steps: [Step], people: [Person], padding: Str = "") -> roster.Roster {
   var text = "{Column.all.map(column => column.name).join(",")},skills\n"
-  for person in people { text += "{person.cells().join(",")}\n" }
+  for person in people {
+    text += "{person.cells().map(cell => "{padding}{cell}{padding}").join(",")}\n"
+  }
+
   roster.read(text, compiled(steps) else panic("mended rules are accepted"))
 }
 
@@ -300,8 +303,10 @@ fn check_order(steps: [Step], people: [Person]) {
 }
 
 fn check_recipe(steps: [Step], people: [Person]) {
-  hall = hall_of(steps, people)
-  Clerk(instructions.of(hall.compiled)).check_keys(listing.as_csv(hall))
+  for padding in ["", " \u{a0}"] {
+    hall = hall_of(steps, people, padding)
+    Clerk(instructions.of(hall.compiled)).check_keys(listing.as_csv(hall))
+  }
 }
 
 test "the order and the deciding rules match the model" (
