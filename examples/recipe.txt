@@ -1,5 +1,6 @@
 A key is the letter K, and then a dash and a part for each rule.
 A part is made of three-digit groups, with dots between them.
+Before you begin, drop any spaces around each cell.
 
 Columns
   card is a number.

@@ -7,13 +7,14 @@ type Kind = number | date | text | ranked(List<Text>) | list
 
 pub type Clerk { kinds: Map<Text, Kind>, rules: List<List<Text>>, spellings: Map<Char, Text> }
 
-// A worker's cells, as they were typed, by their headings.
+// A worker's cells, by their headings.
 type Cells = Map<Text, Text>
 
 // The code below follows these words, so a change to them needs a change to it.
 const conventions: List<Text> = [
   "A key is the letter K, and then a dash and a part for each rule.",
   "A part is made of three-digit groups, with dots between them.",
+  "Before you begin, drop any spaces around each cell.",
   "Only an empty cell is missing, and it meets none of <, <=, > and >=.",
   `Whoever doesn't meet "is A or B" meets "is not A or B".`,
   "An earlier date is lower.",
@@ -257,7 +258,7 @@ pub fn Clerk.check_keys(self, keyed: Str) {
   expect rows.size > 1
   for row in rows[1..] {
     var cells = Cells()
-    for position in 1..row.size { cells[rows[0][position]] = row[position] }
+    for position in 1..row.size { cells[rows[0][position]] = unicode.trim(row[position]) }
     expect @key(cells) == row[0]
   }
 }

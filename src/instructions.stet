@@ -140,6 +140,7 @@ pub fn of(compiled: Recipe) -> Text {
   var lines: List<Text> = [
     "A key is the letter K, and then a dash and a part for each rule.",
     "A part is made of three-digit groups, with dots between them.",
+    "Before you begin, drop any spaces around each cell.",
     "",
     "Columns",
   ]

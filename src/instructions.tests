@@ -87,9 +87,10 @@ test "whatever is in a name or a value, the recipe's rules read back as the same
         continue
       }
 
-      [heading, begin, ..] = of(recipe.compile(book.fields, book.rules)).lines()[6..]
-        else panic("a rotation has a step of its own")
-      expect parse.rulebook(declaration + heading.trim_prefix("Rule 1: ")) == book
+      printed = of(recipe.compile(book.fields, book.rules))
+      (_, some(rule)) = printed.cut_text("\nRule 1: ") else panic("there's one rule")
+      [heading, begin, ..] = rule.lines() else panic("a rotation has a step of its own")
+      expect parse.rulebook(declaration + heading) == book
 
       clause = begin.trim_prefix("  Begin with 001 ").trim_suffix(", and otherwise with 002.")
       reached = comparing(book.fields[0], :at_least, book.fields[0].read(start))
