@@ -104,3 +104,8 @@ test "a blank row of any width, anywhere, changes nobody" {
   lines.insert(each(0..=3), List.filled(each(1..=6), cell).join(","))
   expect roster_of(lines.join("\n")).workers == workers
 }
+
+test "a name isn't unique just because its letters are stored in pieces" {
+  expect complaint("{headings}7,김,,\n8,\u{1100}\u{1175}\u{11b7},,\n")
+    == (3, `name must be unique, but "김" is on line 2 too`)
+}
