@@ -58,3 +58,16 @@ test "a choice ranks as it's listed" {
   expect class.show(:number(2)) == "A"
   expect class.read("C") fails Mistake { message: `x must be one of steady, A, casual, not "C"` }
 }
+
+test "texts that Unicode counts as the same have one plain form" {
+  set_time_limit(120s)
+  for code in 0..0x30000 {
+    char = Char.of(u32(code)) else continue
+    for marks in ["", "\u{306}\u{323}"] {
+      typed = "x{char}{marks}x"
+      for same in [unicode.nfc(typed), unicode.nfd(typed)] {
+        if same != typed { expect (code, normalize(same)) == (code, normalize(typed)) }
+      }
+    }
+  }
+}
