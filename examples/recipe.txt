@@ -58,8 +58,9 @@ TEXT     Make it PLAIN. Write 100 plus each UTF-8 byte (a is 97),
          So Li is 208.205.001, and Lin is 208.205.210.001.
          In an IF, texts compare by these groups, from the left.
 PLAIN    Drop invisible characters (Unicode's default ignorables), and use lower case.
-         Join и and a breve that follows it into й. Replace each character that's listed
-         under SPELLING, and take the accents (U+0300-U+036F) off any other letter.
+         Join letters that are stored in pieces (Unicode's NFC). Replace each
+         character that's listed under SPELLING, and take the accents
+         (U+0300-U+036F) off any other letter. Then join pieces again.
          Leave one ordinary space between words, and none at either end.
          So Strauß is strauss, and Núñez–Li is nunez-li.
 SPELLING Write these. U+ begins a character's number, and a dash between two is a range.
@@ -69,7 +70,7 @@ SPELLING Write these. U+ begins a character's number, and a dash between two is 
          i for ı ɨ ɩ; ij for ĳ; j for ɉ; k for ĸ ƙ; l for ŀ ł ƚ; lj for ǉ;
          n for ŉ ŋ ƞ ɲ; nj for ǌ; o for ø ǿ ɔ ɵ; oe for œ; p for ƥ; q for ɋ; r for ɍ;
          s for ſ ʃ ẛ; ss for ß; t for ŧ ƭ ʈ ⱦ; u for ʉ ʊ; v for ʋ ʌ; y for ƴ ɏ;
-         z for ƶ ǯ ȥ ʒ; ι for U+1FBE; μ for µ; σ for ς; ϓ for ϓ; ϔ for ϔ; г for ґ;
+         z for ƶ ǯ ȥ ʒ; μ for µ; σ for ς; ϓ for ϓ; ϔ for ϔ; г for ґ;
          й for й; U+0565 U+057E for U+0587; U+0627 for U+0622 U+0623 U+0625;
          U+0643 for U+06A9; U+0648 for U+0624; U+064A for U+0626 U+0649 U+06CC;
          U+06C1 for U+06C2; U+06D2 for U+06D3; U+06D5 for U+06C0; U+10FB for U+1CBB;

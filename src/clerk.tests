@@ -29,8 +29,9 @@ const text_conventions: List<Text> = [
   "Make it PLAIN. Write 100 plus each UTF-8 byte (a is 97), and end with 001.",
   "In an IF, texts compare by these groups, from the left.",
   "Drop invisible characters (Unicode's default ignorables), and use lower case.",
-  "Join и and a breve that follows it into й. Replace each character that's listed under SPELLING,",
-  "and take the accents (U+0300-U+036F) off any other letter.",
+  "Join letters that are stored in pieces (Unicode's NFC).",
+  "Replace each character that's listed under SPELLING,",
+  "and take the accents (U+0300-U+036F) off any other letter. Then join pieces again.",
   "Leave one ordinary space between words, and none at either end.",
 ]
 
@@ -146,11 +147,11 @@ pub fn Clerk.plain(self, typed: Str) -> Text {
     if not unicode.is_default_ignorable(char) { visible.push_char(char) }
   }
 
-  for char in unicode.lower(visible).replace("и\u{306}", "й").chars {
+  for char in unicode.nfc(unicode.lower(visible)).chars {
     letters += @spellings.get(char) else without_accents(char)
   }
 
-  unicode.words(letters).join(" ")
+  unicode.words(unicode.nfc(letters)).join(" ")
 }
 
 fn Clerk.as_text(self, typed: Str) -> List<Int> {

@@ -29,15 +29,18 @@ pub spec fn have_own_names(fields: [Field]) -> Bool {
 // Says what's wrong with a value or a line. The caller knows where that was.
 pub data Mistake { message: Text }
 
-// Drops the differences that shouldn't change anyone's turn: case, accents, spacing and invisible
-// characters. `fold` alone would leave the capitals of some alphabets as they are.
+// Drops the differences that shouldn't change anyone's turn: case, accents, spacing, invisible
+// characters, and whether a letter is stored whole or in pieces. `fold` alone would leave the
+// capitals and the pieces of some alphabets as they are.
 pub fn normalize(text: Str) -> Text {
   var visible = ""
   for char in text.chars {
     if not unicode.is_default_ignorable(char) { visible.push_char(unicode.lower_char(char)) }
   }
 
-  unicode.words(text_search.fold(visible)).join(" ")
+  // Folding can drop a mark that stood between two pieces, so they're joined again afterward.
+  folded = text_search.fold(unicode.nfc(visible))
+  unicode.words(unicode.nfc(folded)).join(" ")
 }
 
 spec fn without_sign(text: [u8]) -> [u8] {

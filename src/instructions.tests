@@ -41,7 +41,7 @@ test "the recipe's words give the plain form of every character" {
 
 test "the recipe's words hold where a character could affect its neighbor" {
   reader = clerk_for_names()
-  chars = "aİßΣИиѝй–\u{301}\u{306}\u{34f}\u{640}\u{200b}\u{a0}\t ".char_list()
+  chars = "aİßΣИиѝй–\u{301}\u{306}\u{34f}\u{640}\u{200b}\u{a0}\t \u{1100}\u{1161}".char_list()
   for a in chars {
     for b in chars {
       for c in chars { check_plain_form(reader, "{a}{b}{c}") }
