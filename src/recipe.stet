@@ -65,8 +65,7 @@ pub fn compile(fields: [Field], rules: [Rule]) -> Recipe {
 
   // Rules are refused for no other reasons.
   claim succeeds
-    == (rules.last() is some(last)
-      and closing_field(last) is not none
+    == ((any field in fields { field.presence is :unique and ends_with(rules, field) })
       and every at in 0..rules.size { is_settled(rules, at) })
 
   for at, rule in rules {
