@@ -128,6 +128,12 @@ test "rules that don't apply, and missing values, are shown as such" with scenar
   })
 }
 
+test "a condition's answer is shown for each worker" with scenarios {
+  with_hall(() => {
+    expect why("58 31").stdout.words().list().join(" ").contains("has crane yes no decides")
+  })
+}
+
 test "workers are named by the last rule's field" with scenarios {
   with_hall(() => {
     expect why("7 8") == refused("nobody on the roster has card 8")
