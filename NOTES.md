@@ -10,6 +10,8 @@
   commas as a whole row. That's refused, since it's how two stray quotes, such as ditto marks, hide
   a worker. Refusing every line break would be simpler, but would turn away more real notes.
 - **Who advances the rotating number?** The dispatcher, who gives it on each run. Nothing is saved.
+- **Does each class need its own rotating number?** Taken as no. Every rule that's
+  `rotating from --start` gets the same one, and any other has to be written in the rules.
 
 ## Rules that must always hold
 1. Sorting the keys as plain text calls the workers in exactly the order that the rules define,

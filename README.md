@@ -66,7 +66,7 @@ Rules are refused unless:
   A `by` rule settles any condition on its field. If the earlier rule has a `when` of its own, the
   later one has to repeat it.
 
-The roster is a comma-separated UTF-8 file, whose first row names the columns.
+The roster is a comma-separated UTF-8 file, whose first row that isn't blank names the columns.
 
 ## What's proved
 
@@ -89,13 +89,14 @@ with no mention of keys.
 - A choice is accepted just if it's listed, and ranks where it's listed.
 
 **A roster that's accepted.**
-- Each of the file's rows below the header, unless it's blank, becomes one worker.
+- Each of the file's rows below the header, unless it's blank, becomes one worker. Rows are counted
+  as CSV does, so a line break between quotes doesn't begin one.
 - That worker's values are those in the row, under the fields' headings. A value is missing only
-  if its field is optional and its cell is empty.
+  if its field is optional and its cell is empty, apart from spaces.
 - No unique field repeats a value.
 - The text for `roster --csv` has one line for each call, in order, with the key and the row that it
-  was made from, less any old `dispatch_key` column. The table has the same cells before it's
-  laid out.
+  was made from, less any old `dispatch_key` column. Every declared field keeps its column. The
+  table has the same cells before it's laid out.
 
 ## What's only tested
 
@@ -106,6 +107,7 @@ with no mention of keys.
   another case. The proofs take those as given.
 - **That a valid roster is accepted,** and that a `when` is taken as settled wherever this page says
   that it is.
+- **That stray quotes don't hide a worker,** by joining two lines of the roster into one row.
 - **That the printed recipe gives the printed keys.** A [clerk](src/clerk.tests) builds them from
   just the recipe and the cells, and follows its words on texts for every Unicode character.
 - **The rest of the output:** the table's layout, the words of `why` and of refusals, the command

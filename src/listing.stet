@@ -66,8 +66,8 @@ fn table_lines(hall: Roster) -> List<List<Text>> {
 
 pub fn as_table(hall: Roster) -> Text { unicode.format_table(table_lines(hall), [:right]) }
 
-// The key comes first, so that sorting whole lines works too. `Writer.for_people` would break that,
-// since it quotes some keys.
+// The key comes first, so that sorting whole lines works too, unless a cell has a line break.
+// `Writer.for_people` would break that, since it quotes some keys.
 pub fn as_csv(hall: Roster) -> Text {
   // Each call has a line, with its key and the row that the key was made from.
   claim if calls.line_up(hall.compiled, hall.workers) returns called {
