@@ -66,6 +66,8 @@ proof fn moving_the_point(whole: [u8], kept: [u8], dropped: [u8], number: Int, d
       value_of_digits(whole + kept + dropped, 10),
       Int(10).power(decimals),
     )
+
+    // The number is a whole count of units, so the remainder has to be zero.
     multiple_has_no_remainder(number, value, unit, value_of_digits(dropped, 10))
   }
 }
