@@ -1,17 +1,10 @@
 # Notes
 
 ## Open questions
-- **Must the unique field be the very last rule?** Taken as yes, and with no `when`. Rules that
-  have one only earlier, or only under conditions, are refused even where no tie could happen.
-- **What does a conditional rule say about two workers, when only one meets the condition?**
-  Skipping the rule can put three workers in a circle, and favoring either invents a rule. So
-  such rules are refused, until an earlier rule separates the two kinds of worker.
-- **May a cell have line breaks?** Taken as yes, unless two of the row's lines each have as many
-  commas as a whole row. That's refused, since it's how two stray quotes, such as ditto marks, hide
-  a worker. Refusing every line break would be simpler, but would turn away more real notes.
-- **Who advances the rotating number?** The dispatcher, who gives it on each run. Nothing is saved.
-- **Does each class need its own rotating number?** Taken as no. Every rule that's
-  `rotating from --start` gets the same one, and any other has to be written in the rules.
+- **What if the next start has a line break or an escape in it?** Only a text can. `call` is to print
+  it as written, but also as its last line. So a line break is printed as a space, which reads as
+  the same value. Any other control character but a tab is printed as U+FFFD. `--start` refuses a
+  text with one of those, so the dispatcher would have to mend that cell anyway.
 
 ## Rules that must always hold
 1. Sorting the keys as plain text calls the workers in exactly the order that the rules define,
@@ -23,8 +16,21 @@
    agrees with their keys.
 5. Following the printed recipe by hand gives the printed key.
 6. A value that can't be read exactly is refused, and never rounded, guessed or taken as missing.
+7. Nobody gets two jobs, a job that they don't fit, or work while skipped, and no job gets more than
+   its count.
+8. No other way of handing out the jobs fills more places.
+9. Nobody waits who could work by moving others between jobs, or by replacing someone later in the
+   order.
 
 ## Other rules that a user would notice
+- The unique field has to be the very last rule, with no `when`. Rules that have one only earlier,
+  or only under conditions, are refused even where no tie could happen.
+- A conditional rule is refused until an earlier rule separates those who meet its condition from
+  those who don't. Skipping it could put three workers in a circle.
+- A cell may have line breaks, unless two of the row's lines each have as many commas as a whole
+  row. That's refused, since it's how two stray quotes, such as ditto marks, hide a worker.
+- There's one start, which the dispatcher gives on each run, and nothing is saved. Every rule that's
+  `rotating from --start` gets it, and any other start has to be written in the rules.
 - A text is compared as a whole, by its UTF-8 bytes once it's normalized, and not by surname or by
   any language's alphabet. So Li comes before Li Na, and that before Lin.
 - Normalizing also respells some letters and signs, so Strauß is Strauss, and an en dash is a hyphen.
@@ -37,11 +43,18 @@
 - `--start` is refused if no rule uses it, and has no default, so a stale one is never used.
 - Keywords, fields, choices and column headings match in either case. Spaces around a cell, and
   blank rows, are ignored.
-- In a rules file, lines end with LF or CR LF, and any other line break inside one is refused. So is
-  a `#` that touches the word before it, since it might or might not begin a comment.
+- In a rules file or a jobs file, lines end with LF or CR LF, and any other line break inside one is
+  refused. So is a `#` that touches the word before it, since it might or might not begin a comment.
 - The recipe has to be able to print the rules. So a control character or a direction mark is
   refused in a field's name, in a choice, and in a rule's text once that's normalized.
 - One bad row refuses the whole roster, and only the first mistake is reported.
 - The keyed roster keeps undeclared columns, but replaces one named `dispatch_key`. If that's a
   declared field, the roster is refused. The CSV has each cell as it was written, even one that a
   spreadsheet would run as a formula.
+- `call` goes down the order, and takes a worker if they and all who are already taken can have
+  places at once. Then each in turn gets the earliest job that leaves places for the rest.
+- The next start is the value of whoever comes first, by the first `--start` rule alone, among those
+  in its rotation who wait. It stays as it was if none of them waits, or none of them gets a job.
+- A job's count is digits alone, so `+2`, `2.0` and `1,000` are refused. A direction mark in a job's
+  name counts as a control character. Spaces just inside its quotes are dropped.
+- `call` reads the rules, then the roster, then the jobs, and reports only the first mistake.
