@@ -77,9 +77,9 @@ fn parse_place(edit line: Tokens) -> Place? {
   if line.eat("first") { :first } else if line.eat("last") { :last } else { none }
 }
 
-fn Parser.find(self, name: Str) -> Field? {
+pub fn find_field(declared: [Field], name: Str) -> Field? {
   // The `==` is for the proof, since `equals_no_case` doesn't claim that a text equals itself.
-  @declared.first_where(field => field.name == name or text_search.equals_no_case(field.name, name))
+  declared.first_where(field => field.name == name or text_search.equals_no_case(field.name, name))
 }
 
 fn Parser.declaration(self, edit line: Tokens) -> Field {
@@ -89,7 +89,10 @@ fn Parser.declaration(self, edit line: Tokens) -> Field {
 
   name = line.next_text("a field's name")
   demand_printable(name)
-  if @find(name) is not none { fail Mistake { message: "{name} is declared twice" } }
+  if find_field(@declared, name) is not none {
+    fail Mistake { message: "{name} is declared twice" }
+  }
+
   line.demand(":")
   presence = parse_presence(edit line)
   kind = parse_kind(edit line)
@@ -104,7 +107,8 @@ fn Parser.declaration(self, edit line: Tokens) -> Field {
 
 fn Parser.field(self, edit line: Tokens) -> Field {
   name = line.next_text("a field's name")
-  @find(name) else fail Mistake { message: "no field above this line is named {name}" }
+  find_field(@declared, name)
+    else fail Mistake { message: "no field above this line is named {name}" }
 }
 
 fn demand_optional(field: Field) {
@@ -131,10 +135,10 @@ fn parse_alternatives(edit line: Tokens, field: Field) -> Condition {
   }
 }
 
-fn Parser.condition(self, edit line: Tokens) -> Condition {
-  claim if succeeds { @declared.has(result.field) }
+// Reads what follows the field's name in a condition.
+pub fn condition_on(field: Field, edit line: Tokens) -> Condition {
+  claim if succeeds { result.field == field }
 
-  field = @field(edit line)
   if field.kind is :any_of(_) {
     is_negated = line.eat("lacks")
     if not is_negated and not line.eat("has") { fail line.expected("`has` or `lacks`") }
@@ -154,6 +158,13 @@ fn Parser.condition(self, edit line: Tokens) -> Condition {
   }
 
   fail line.expected("`is`, `is not`, `<`, `<=`, `>` or `>=`")
+}
+
+fn Parser.condition(self, edit line: Tokens) -> Condition {
+  claim if succeeds { @declared.has(result.field) }
+
+  field = @field(edit line)
+  condition_on(field, edit line)
 }
 
 fn Parser.rotation_start(edit self, edit line: Tokens, field: Field) -> Value {
