@@ -36,6 +36,9 @@ fn Board.lift(edit self, turn: Int) -> Int {
   @plan[turn] = none
   @places_left[job] += 1
   _ = @movable[job].swap_remove(turn)
+
+  // Other jobs may have been blocked only because this one was full.
+  if @is_blocked[job] { @is_blocked = List.filled(@is_blocked.size, false) }
   job
 }
 
@@ -94,9 +97,20 @@ fn Board.seat(edit self, turn: Int) {
   }
 }
 
+// Gives a worker who was taken their job for good: the earliest that leaves places for the rest.
+fn Board.settle(edit self, turn: Int) {
+  if @plan[turn] is none { return }
+  _ = @lift(turn)
+  @seat(turn)
+  job = @plan[turn] else panic("the place that they left is still free")
+  _ = @movable[job].swap_remove(turn)
+}
+
+// Goes down the order twice: to decide who works, and then which job each of them gets.
 pub fn assign(fits: [List<Int>], counts: [Int]) -> List<Int?> {
   var board = Board(fits, counts)
   for turn in 0..fits.size { board.seat(turn) }
+  for turn in 0..fits.size { board.settle(turn) }
 
   board.plan
 }

@@ -9,6 +9,11 @@ test "a later worker never takes an earlier one's place" {
   expect assign([[0], [0], [0, 1], []], [1, 2]) == [some(0), none, some(1), none]
 }
 
+test "the earlier worker gets the earlier job, unless that would leave someone out" {
+  expect assign([[0, 1], [0, 1]], [1, 1]) == [some(0), some(1)]
+  expect assign([[0, 1, 2], [0, 1, 2], [0]], [1, 1, 1]) == [some(1), some(2), some(0)]
+}
+
 test "there may be no workers, or no places" {
   expect assign([], [3]).is_empty()
   expect assign([[0]], [0]) == [none]
@@ -33,6 +38,7 @@ fn check_against_trial(fits: [List<Int>], counts: [Int]) {
   }
 
   expect taken == trial.who_works(fits, counts)
+  expect plan == trial.hand_out(fits, counts)
   expect taken.size == trial.most_places_filled(fits, counts)
 }
 

@@ -21,6 +21,22 @@ pub fn who_works(fits: [List<Int>], counts: [Int]) -> List<Int> {
   taken
 }
 
+pub fn hand_out(fits: [List<Int>], counts: [Int]) -> List<Int?> {
+  taken = who_works(fits, counts)
+  var plan = List<Int?>.filled(fits.size, none), places = copy counts
+  for at, turn in taken {
+    usable = fits[turn].filter(job => {
+      places[job] > 0 and can_all_work(taken[at + 1..], fits, one_less(places, job))
+    })
+
+    earliest = usable.min() else panic("all who were taken can work")
+    plan[turn] = earliest
+    places[earliest] -= 1
+  }
+
+  plan
+}
+
 pub fn most_places_filled(fits: [List<Int>], places: [Int]) -> Int {
   jobs = fits.first() else return 0
   var most = most_places_filled(fits[1..], places)
