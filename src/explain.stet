@@ -38,7 +38,7 @@ fn short_label(hall: Roster, row: Int) -> Text {
   "{field.name} {id}"
 }
 
-fn full_label(hall: Roster, row: Int) -> Text {
+pub fn full_label(hall: Roster, row: Int) -> Text {
   name = cell_under(hall, row, "name") else return short_label(hall, row)
   if is_named(hall.compiled.id_field.name, "name") { return name }
   "{name} ({short_label(hall, row)})"

@@ -2,8 +2,10 @@
 import cli
 import io
 import system
+import ./callout
 import ./explain
 import ./instructions
+import ./jobs { Sheet }
 import ./listing
 import ./parse { Problem }
 import ./recipe { Recipe }
@@ -23,6 +25,8 @@ type Command =
   | roster(rules: cli.File, roster: cli.File, Format)
   // print the rule that decides between two workers, named by the last rule's field
   | why(rules: cli.File, roster: cli.File, one: cli.AnyText, other: cli.AnyText)
+  // hand out the day's jobs in the order of calls
+  | call(rules: cli.File, roster: cli.File, jobs: cli.File)
 
 data Format {
   csv: Bool,  // print CSV, with the key in the first column
@@ -57,6 +61,11 @@ fn load_roster(rules: cli.File, file: cli.File, start: Text?) -> Roster {
   roster.read(text, compiled) catch problem { fail refusal(file, problem) }
 }
 
+fn load_sheet(file: cli.File, hall: Roster) -> Sheet {
+  text = read_input(file)
+  jobs.read(text, hall.compiled.fields) catch problem { fail refusal(file, problem) }
+}
+
 fn answer(options: Options) -> Text {
   match options.command {
     :recipe(rules) => instructions.of(load_recipe(rules, options.start))
@@ -69,6 +78,10 @@ fn answer(options: Options) -> Text {
       explain.between(hall, one.text(), other.text()) catch mistake {
         fail Failure.refused(mistake.message)
       }
+    }
+    :call(rules, file, jobs_file) => {
+      hall = load_roster(rules, file, options.start)
+      callout.of(hall, load_sheet(jobs_file, hall))
     }
   }
 }

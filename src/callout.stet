@@ -1,0 +1,45 @@
+// Prints the day's call: who gets which job, and what's left unfilled.
+import printf
+import ./explain
+import ./hiring { Outcome, Turn }
+import ./jobs { Job, Sheet }
+import ./roster { Roster }
+
+fn outcome_words(outcome: Outcome, needed: [Job]) -> Text {
+  match outcome {
+    :gets(job) => "gets {needed[job].name}"
+    :skipped(line) => "is skipped by line {line}"
+    :fits_no_job => "fits no job"
+    :waits => "waits"
+  }
+}
+
+fn turn_lines(hall: Roster, needed: [Job], turns: [Turn]) -> Text {
+  last = turns.find_last_where(turn => turn.outcome is :gets(_)) else return ""
+  var lines = ""
+  for at, turn in turns[..last + 1] {
+    label = printf.replace_control_chars(explain.full_label(hall, turn.row))
+    lines.add("{at + 1}. {label} {outcome_words(turn.outcome, needed)}\n")
+  }
+
+  lines
+}
+
+fn unfilled_lines(needed: [Job], turns: [Turn]) -> Text {
+  var places_left = needed.map(job => Int(job.count))
+  for turn in turns {
+    if turn.outcome is :gets(job) { places_left[job] -= 1 }
+  }
+
+  var lines = ""
+  for at, job in needed {
+    if places_left[at] > 0 { lines.add("Unfilled: {places_left[at]} {job.name}\n") }
+  }
+
+  if lines.is_empty() { "All jobs are filled.\n" } else { lines }
+}
+
+pub fn of(hall: Roster, sheet: Sheet) -> Text {
+  turns = hiring.fill(hall, sheet)
+  turn_lines(hall, sheet.jobs, turns) + unfilled_lines(sheet.jobs, turns)
+}

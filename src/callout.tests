@@ -1,0 +1,118 @@
+// These tests run `dispatch call` on a simulated machine.
+import server/scenarios { CommandResult, run_command, write_file }
+import ./main
+
+const hall_fields = """
+  field card: unique number
+  field class: one of A, B, casual
+  field hours: optional number with 1 decimal
+  field skills: any of crane, lasher, "top handler"
+  by class
+  when class is not casual: by hours, missing last
+  """
+
+const hall_roster = """
+  card,name,class,hours,skills
+  377,Sam Ortiz,casual,,
+  12,Lin,A,32.5,lasher
+  204,Ada Okafor,B,18,top handler
+  7,Émile Roy,A,8,crane;lasher
+  1001,Tui Faleolo,casual,,lasher
+  31,Marta Kowalski,A,20,crane
+  400,Kim Park,casual,,
+  44,Dee Walker,A,,
+  0512,,casual,,
+  """
+
+fn with_hall(scene: fn()) {
+  scenarios.run(
+    main.main,
+    autostart: false,
+    files: [("rules", "{hall_fields}\nby card"), ("roster", hall_roster)],
+    scene,
+  )
+}
+
+fn call(lines: [Text], options: Str = "") -> CommandResult {
+  write_file("today.jobs", lines.join("\n"))
+  run_command("call rules roster today.jobs {options}")
+}
+
+fn printed(lines: [Text]) -> CommandResult { CommandResult { stdout: "{lines.join("\n")}\n" } }
+
+fn refused(message: Str) -> CommandResult {
+  CommandResult { exit_code: 1, stderr: "dispatch: {message}\n" }
+}
+
+test "each turn is printed, down to the last worker who gets a job" with scenarios {
+  with_hall(() => {
+    expect call([
+      "need 0 general",
+      "need 1 Lasher if skills has lasher and class is A",
+      `NEED 2 "top handler" IF skills has "top handler"`,
+      "need 1 clerk if hours > 40",
+      "skip if hours is missing and class is A",
+      "skip if card is 44",
+    ])
+      == printed([
+        "1. Émile Roy (card 7) gets Lasher",
+        "2. Marta Kowalski (card 31) fits no job",
+        "3. Lin (card 12) waits",
+        "4. Dee Walker (card 44) is skipped by line 5",
+        "5. Ada Okafor (card 204) gets top handler",
+        "Unfilled: 1 top handler",
+        "Unfilled: 1 clerk",
+      ])
+  })
+}
+
+test "no turn is printed if nobody gets a job" with scenarios {
+  with_hall(() => {
+    expect call(["need 0 general"]) == printed(["All jobs are filled."])
+    expect call(["need 2 general", "skip if card > 0"]) == printed(["Unfilled: 2 general"])
+
+    write_file("roster", "card,class,hours,skills\n")
+    expect call(["need 2 general"]) == printed(["Unfilled: 2 general"])
+  })
+}
+
+test "a worker is named as by `why`, and can't add a line of their own" with scenarios {
+  with_hall(() => {
+    write_file("rules", "field card: unique number\nby card")
+    write_file("roster", "card,Name\n 07 ,\n8,\"Li\n3. Lin\"\n")
+    expect call(["need 2 general"]) == printed([
+      "1. card 07 gets general",
+      "2. Li\u{fffd}3. Lin (card 8) gets general",
+      "All jobs are filled.",
+    ])
+
+    write_file("rules", "field name: unique text\nby name")
+    write_file("roster", "name\nLin\nLi\n")
+    expect call(["need 1 general"]) == printed(["1. Li gets general", "All jobs are filled."])
+  })
+}
+
+test "a bad jobs file is refused with its name and line, and calls nobody" with scenarios {
+  with_hall(() => {
+    expect call(["need 1 crane if skills has crane", "need 2 general", "need 1 CRANE"])
+      == refused("today.jobs:3: CRANE is needed twice")
+    expect call(["need 2 general", "skip if status is away"])
+      == refused("today.jobs:2: no field in the rules is named status")
+    expect call(["skip if card is 7"])
+      == refused("today.jobs: there's no job to fill. Add a line such as `need 2 crane`")
+  })
+}
+
+test "other failures are as for the keyed roster" with scenarios {
+  with_hall(() => {
+    expect run_command("call rules roster x")
+      == CommandResult { exit_code: 2, stderr: "dispatch: \"x\": no such file or folder\n" }
+    expect run_command("call rules roster").exit_code == 2
+    expect call(["need 1 general"], "--start 400")
+      == refused("rules: --start was given, but no rule is `rotating from --start`")
+
+    write_file("roster", "{hall_roster}\n012,Pat,casual,,")
+    expect call(["need 1 general"])
+      == refused("roster:11: card must be unique, but 12 is on line 3 too")
+  })
+}
