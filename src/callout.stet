@@ -1,9 +1,11 @@
-// Prints the day's call: who gets which job, and what's left unfilled.
+// Prints the day's call: who gets which job, what's left unfilled, and tomorrow's start.
 import printf
+import unicode
 import ./explain
 import ./hiring { Outcome, Turn }
 import ./jobs { Job, Sheet }
 import ./roster { Roster }
+import ./rotation { Rotation }
 
 fn outcome_words(outcome: Outcome, needed: [Job]) -> Text {
   match outcome {
@@ -39,7 +41,22 @@ fn unfilled_lines(needed: [Job], turns: [Turn]) -> Text {
   if lines.is_empty() { "All jobs are filled.\n" } else { lines }
 }
 
-pub fn of(hall: Roster, sheet: Sheet) -> Text {
+// The start is to be given again tomorrow, so it's changed only where it could break the line or
+// drive the terminal. A space reads as the same value as a line break.
+fn start_line(start: Str) -> Text {
+  var shown = ""
+  for char in start.chars {
+    is_harmless =
+      not char.is_unsafe_to_print() or char == '\t' or unicode.is_default_ignorable(char)
+    shown.push_char(if is_harmless { char } else if char.is_space() { ' ' } else { '\u{fffd}' })
+  }
+
+  "Next start: {shown}\n"
+}
+
+pub fn of(hall: Roster, sheet: Sheet, today: Rotation?) -> Text {
   turns = hiring.fill(hall, sheet)
-  turn_lines(hall, sheet.jobs, turns) + unfilled_lines(sheet.jobs, turns)
+  var lines = turn_lines(hall, sheet.jobs, turns) + unfilled_lines(sheet.jobs, turns)
+  if today is some(rotating) { lines.add(start_line(rotating.next_start(hall, turns))) }
+  lines
 }

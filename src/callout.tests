@@ -76,6 +76,134 @@ test "no turn is printed if nobody gets a job" with scenarios {
   })
 }
 
+fn rotate_casuals(direction: Str = "") {
+  rule = "when class is casual: by card {direction} rotating from --start"
+  write_file("rules", "{hall_fields}\n{rule}\nby card")
+}
+
+test "the next start is the first casual who waits, though their turn isn't printed"
+    with scenarios {
+  with_hall(() => {
+    rotate_casuals()
+    expect call(
+      [
+        "# Day shift",
+        "need 1 crane if skills has crane",
+        `need 5 "Pier 4 general"`,
+        "skip if card is 12 or 44",
+      ],
+      "--start 400",
+    )
+      == printed([
+        "1. Émile Roy (card 7) gets crane",
+        "2. Marta Kowalski (card 31) gets Pier 4 general",
+        "3. Lin (card 12) is skipped by line 4",
+        "4. Dee Walker (card 44) is skipped by line 4",
+        "5. Ada Okafor (card 204) gets Pier 4 general",
+        "6. Kim Park (card 400) gets Pier 4 general",
+        "7. card 0512 gets Pier 4 general",
+        "8. Tui Faleolo (card 1001) gets Pier 4 general",
+        "All jobs are filled.",
+        "Next start: 377",
+      ])
+  })
+}
+
+test "a casual who's passed over is the next start, as their card is written" with scenarios {
+  with_hall(() => {
+    rotate_casuals()
+    expect call(
+      ["need 2 general", "need 3 crane if skills has crane", "need 2 lasher if skills has lasher"],
+      "--start 401",
+    )
+      == printed([
+        "1. Émile Roy (card 7) gets crane",
+        "2. Marta Kowalski (card 31) gets crane",
+        "3. Lin (card 12) gets lasher",
+        "4. Dee Walker (card 44) gets general",
+        "5. Ada Okafor (card 204) gets general",
+        "6. card 0512 waits",
+        "7. Tui Faleolo (card 1001) gets lasher",
+        "Unfilled: 1 crane",
+        "Next start: 0512",
+      ])
+  })
+}
+
+test "a descending rotation wraps around, past a casual who's skipped" with scenarios {
+  with_hall(() => {
+    rotate_casuals("descending")
+    expect call(["skip if card is 377", "need 6 general"], "--start 450") == printed([
+      "1. Émile Roy (card 7) gets general",
+      "2. Marta Kowalski (card 31) gets general",
+      "3. Lin (card 12) gets general",
+      "4. Dee Walker (card 44) gets general",
+      "5. Ada Okafor (card 204) gets general",
+      "6. Kim Park (card 400) gets general",
+      "All jobs are filled.",
+      "Next start: 1001",
+    ])
+  })
+}
+
+fn last_line(lines: [Text], start: Str) -> Text {
+  call(lines, "--start {start}").stdout.lines().last() else "nothing was printed"
+}
+
+test "the start stays as it was given, if no casual gets a job or none waits" with scenarios {
+  with_hall(() => {
+    rotate_casuals()
+    expect call(
+      ["need 1 crane if skills has crane", "need 1 lasher if skills has lasher"],
+      "--start 400",
+    )
+      == printed([
+        "1. Émile Roy (card 7) gets lasher",
+        "2. Marta Kowalski (card 31) gets crane",
+        "All jobs are filled.",
+        "Next start: 400",
+      ])
+    expect call(["need 1000000 crane if skills has crane and class is not A"], "--start 450")
+      == printed(["Unfilled: 1000000 crane", "Next start: 450"])
+    expect last_line(["need {each(5, 9)} general"], "+0450") == "Next start: +0450"
+  })
+}
+
+test "the next start goes by the first --start rule alone" with scenarios {
+  with_hall(() => {
+    fields = "field card: unique number\nfield gang: optional number\nfield hours: number"
+    rules = [
+      "by hours rotating from 5",
+      "by gang rotating from --start, missing first",
+      "by card rotating from --start",
+    ]
+    write_file("rules", "{fields}\n{rules.join("\n")}")
+    write_file("roster", "card,gang,hours\n1,,5\n2,5,5\n3,4,6\n4,,7\n5,9,7\n6, 08 ,8\n7,8,9")
+
+    // Only card 1 works, and has no gang.
+    expect last_line(["need 1 general"], "5") == "Next start: 5"
+
+    // Gangs 4 and 9 are called sooner, but 8 comes first in the rotation, and card 6 before card 7.
+    expect last_line(["need 2 general"], "5") == "Next start: 08"
+    expect last_line(["need 2 general", "skip if card is 6"], "5") == "Next start: 8"
+    expect last_line(["need 2 general if gang is not 8"], "5") == "Next start: 9"
+  })
+}
+
+test "the next start stays on one line, and can't drive the terminal" with scenarios {
+  with_hall(() => {
+    write_file("rules", "field name: unique text\nby name rotating from --start")
+    (cell, shown) = each(
+      ("LÍ \t Na\u{200f}", "LÍ \t Na\u{200f}"),
+      ("Li\nNa", "Li Na"),
+      ("Li\u{2028}Na", "Li Na"),
+      ("Li\u{1b}[2J", "Li\u{fffd}[2J"),
+    )
+    write_file("roster", "name,note\nAda,\n\" {cell}\",")
+    expect last_line(["need 1 general"], "a") == "Next start: {shown}"
+  })
+}
+
 test "a worker is named as by `why`, and can't add a line of their own" with scenarios {
   with_hall(() => {
     write_file("rules", "field card: unique number\nby card")

@@ -26,7 +26,7 @@ fn find_row(hall: Roster, id: Str) -> Int {
     else fail Mistake { message: "nobody on the roster has {field.name} {id}" }
 }
 
-fn cell_under(hall: Roster, row: Int, name: Str) -> Text? {
+pub fn cell_under(hall: Roster, row: Int, name: Str) -> Text? {
   position = try hall.header.find_where(heading => is_named(heading, name))
   cell = unicode.trim(hall.rows[row].cells[position])
   if cell.is_empty() { none } else { cell }

@@ -117,6 +117,11 @@ pub fn build(compiled: Recipe, worker: Worker) -> Text {
   key
 }
 
+// Compares two workers by one rule alone, which applies to them both.
+pub fn is_preferred(rule: Rule, a: Worker, b: Worker) -> Bool {
+  spell(encode_rule(rule, a)) < spell(encode_rule(rule, b))
+}
+
 // `rule` is a position among the rules.
 pub data Decision { rule: Int, favors_first: Bool }
 

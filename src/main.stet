@@ -7,9 +7,10 @@ import ./explain
 import ./instructions
 import ./jobs { Sheet }
 import ./listing
-import ./parse { Problem }
+import ./parse { Problem, Rulebook }
 import ./recipe { Recipe }
 import ./roster { Roster }
+import ./rotation
 import ./wording
 
 // Compiles a hiring hall's rules about who goes first into a sortable text key for each worker.
@@ -47,16 +48,20 @@ fn read_input(file: cli.File) -> Text {
   io.read_text(file.path()) catch e { fail Failure.read_failed("{e}") }
 }
 
-fn load_recipe(file: cli.File, start: Text?) -> Recipe {
+fn load_rulebook(file: cli.File, start: Text?) -> Rulebook {
   text = read_input(file)
-  book = parse.rulebook(text, start) catch problem { fail refusal(file, problem) }
+  parse.rulebook(text, start) catch problem { fail refusal(file, problem) }
+}
+
+fn compile(file: cli.File, book: Rulebook) -> Recipe {
   recipe.compile(book.fields, book.rules) catch reason {
     fail refusal(file, wording.of_refusal(reason, book))
   }
 }
 
-fn load_roster(rules: cli.File, file: cli.File, start: Text?) -> Roster {
-  compiled = load_recipe(rules, start)
+fn load_recipe(file: cli.File, start: Text?) -> Recipe { compile(file, load_rulebook(file, start)) }
+
+fn load_roster(file: cli.File, take compiled: Recipe) -> Roster {
   text = read_input(file)
   roster.read(text, compiled) catch problem { fail refusal(file, problem) }
 }
@@ -70,18 +75,19 @@ fn answer(options: Options) -> Text {
   match options.command {
     :recipe(rules) => instructions.of(load_recipe(rules, options.start))
     :roster(rules, file, format) => {
-      hall = load_roster(rules, file, options.start)
+      hall = load_roster(file, load_recipe(rules, options.start))
       if format.csv { listing.as_csv(hall) } else { listing.as_table(hall) }
     }
     :why(rules, file, one, other) => {
-      hall = load_roster(rules, file, options.start)
+      hall = load_roster(file, load_recipe(rules, options.start))
       explain.between(hall, one.text(), other.text()) catch mistake {
         fail Failure.refused(mistake.message)
       }
     }
     :call(rules, file, jobs_file) => {
-      hall = load_roster(rules, file, options.start)
-      callout.of(hall, load_sheet(jobs_file, hall))
+      book = load_rulebook(rules, options.start)
+      hall = load_roster(file, compile(rules, book))
+      callout.of(hall, load_sheet(jobs_file, hall), rotation.of(book, options.start))
     }
   }
 }

@@ -10,8 +10,8 @@ import ./values { Value, max_digits }
 pub data Problem { line: Int?, message: Text }
 
 type Parser {
-  start: Text?,  // the value of --start
-  has_used_start: Bool = false,
+  start: Text?,             // the value of --start
+  start_rule: Int? = none,  // the position of the first rule that uses it
   declared: List<Field> = [],
   rules: List<Rule> = [],
 }
@@ -173,7 +173,7 @@ fn Parser.rotation_start(edit self, edit line: Tokens, field: Field) -> Value {
     return read_value(field, line.next_value("a value or `--start`"))
   }
 
-  @has_used_start = true
+  if @start_rule is none { @start_rule = @rules.size }
   start = @start else fail Mistake { message: "give the {field.name} to rotate from, with --start" }
   read_value(field, start) catch mistake { fail Mistake { message: "--start: {mistake.message}" } }
 }
@@ -235,7 +235,8 @@ fn Parser.add_line(edit self, number: Int, text: Str) {
   if not line.is_at_end() { fail line.expected("the end of the line") }
 }
 
-pub data Rulebook { fields: List<Field>, rules: List<Rule> }
+// `start_rule` is the position of the first rule that's `rotating from --start`.
+pub data Rulebook { fields: List<Field>, rules: List<Rule>, start_rule: Int? }
 
 pub fn rulebook(text: Str, start: Text? = none) -> Rulebook {
   claim if succeeds { have_own_names(result.fields) }
@@ -250,12 +251,12 @@ pub fn rulebook(text: Str, start: Text? = none) -> Rulebook {
     }
   }
 
-  if start is not none and not parser.has_used_start {
+  if start is not none and parser.start_rule is none {
     fail Problem {
       line: none,
       message: "--start was given, but no rule is `rotating from --start`",
     }
   }
 
-  Rulebook { fields: parser.declared, rules: parser.rules }
+  Rulebook { fields: parser.declared, rules: parser.rules, start_rule: parser.start_rule }
 }
