@@ -1,0 +1,160 @@
+// Goes from the text of generated rosters and jobs files to what `call` prints, and compares that
+// with a plain model of the ticket. This covers the parsing and printing around the matching.
+import random
+import ./callout
+import ./jobs
+import ./parse
+import ./recipe
+import ./roster
+import ./rotation
+import ./trial
+
+data Person { card: Int, is_casual: Bool, has_crane: Bool, has_winch: Bool, gang: Int? }
+
+table Demand | words: Str {
+  crane      | "skills has crane"
+  winch      | "skills has winch"
+  no_crane   | "skills lacks crane"
+  casual     | "class is casual"
+  high_gang  | "gang >= 2"
+  some_cards | "card is 1 or 4"
+}
+
+fn Person.meets(self, demands: [Demand]) -> Bool {
+  demands.all(demand => match demand {
+    :crane => @has_crane
+    :winch => @has_winch
+    :no_crane => not @has_crane
+    :casual => @is_casual
+    :high_gang => @gang is some(gang) and gang >= 2
+    :some_cards => @card is 1 | 4
+  })
+}
+
+// Equal gangs are written differently, to show whose cell is printed.
+fn Person.gang_cell(self) -> Text { @gang.map(gang => gang.zero_pad(@card)) else "" }
+
+fn Person.row(self) -> Text {
+  class = if @is_casual { "casual" } else { "A" }
+  skills = "{if @has_crane { "crane" } else { "" }};{if @has_winch { "winch" } else { "" }}"
+  "{@card},{class},{skills}, {@gang_cell()} \n"
+}
+
+// A line of the jobs file. A skip has no count.
+data Line { count: Int?, demands: List<Demand> }
+
+fn Line.text(self, number: Int) -> Text {
+  start: Text = if @count is some(count) { "need {count} job{number}" } else { "skip" }
+  if @demands.is_empty() { return "{start}\n" }
+  "{start} if {@demands.map(demand => demand.words).join(" and ")}\n"
+}
+
+data Day { people: List<Person>, lines: List<Line>, start: Int, is_descending: Bool }
+
+fn Day.printed(self) -> Text {
+  rules = """
+    field card: unique number
+    field class: one of A, casual
+    field skills: any of crane, winch
+    field gang: optional number
+    by class
+    first if skills has winch
+    when class is casual: by gang {if @is_descending { "descending" } else { "" }} rotating from --start, missing first
+    by card
+    """
+  book = parse.rulebook(rules, "{@start}")
+  rows = "card,class,skills,gang\n" + @people.map(person => person.row()).join("")
+  hall = roster.read(rows, recipe.compile(book.fields, book.rules))
+  needs = List.filled_by(@lines.size, at => @lines[at].text(at + 1)).join("")
+  callout.of(hall, jobs.read(needs, book.fields), rotation.of(book, "{@start}"))
+}
+
+// How many steps around the rotation someone is, if they're in it. Gangs are below 10.
+fn Day.distance(self, person: Person) -> Int? {
+  if not person.is_casual { return none }
+  ahead = (try person.gang) - @start
+  (if @is_descending { -ahead } else { ahead }).floor_mod(10)
+}
+
+fn Day.skipping_line(self, person: Person) -> Int? {
+  1 + (try @lines.find_where(line => line.count is none and person.meets(line.demands)))
+}
+
+fn Day.fitting(self, person: Person) -> List<Int> {
+  if @skipping_line(person) is not none { return [] }
+  List
+    .filled_by(@lines.size, at => at)
+    .filter(
+      at => @lines[at].count is some(count) and count > 0 and person.meets(@lines[at].demands)
+    )
+}
+
+fn Day.next_start(self, working: [Person], waiting: [Person]) -> Text {
+  if not working.any(person => @distance(person) is not none) { return "{@start}" }
+  for steps in 0..10 {
+    if waiting.first_where(person => @distance(person) == steps) is some(next) {
+      return next.gang_cell()
+    }
+  }
+
+  "{@start}"
+}
+
+fn Day.expected(self) -> Text {
+  called = @people.sorted_by(p => (p.is_casual, not p.has_winch, @distance(p) else -1, p.card))
+  fits = called.map(person => @fitting(person))
+  counts = @lines.map(line => line.count else 0)
+  plan = trial.hand_out(fits, counts)
+
+  var text = "", working = List<Person>(), waiting = List<Person>()
+  for at, person in called {
+    var words = "fits no job"
+    if @skipping_line(person) is some(line) {
+      words = "is skipped by line {line}"
+    } else if plan[at] is some(job) {
+      words = "gets job{job + 1}"
+      working.push(person)
+    } else if not fits[at].is_empty() {
+      words = "waits"
+      waiting.push(person)
+    }
+
+    if plan[at..].any(job => job is not none) { text += "{at + 1}. card {person.card} {words}\n" }
+  }
+
+  for at, count in counts {
+    left = count - plan.count(job => job == at)
+    if left > 0 { text += "Unfilled: {left} job{at + 1}\n" }
+  }
+
+  if working.size == counts.sum() { text += "All jobs are filled.\n" }
+  "{text}Next start: {@next_start(working, waiting)}\n"
+}
+
+fn random_day(edit rng: random.Rng) -> Day {
+  var people = List.filled_by(rng.below(10), at => Person {
+    card: at + 1,
+    is_casual: rng.below(4) > 0,
+    has_crane: rng.below(2) == 0,
+    has_winch: rng.below(2) == 0,
+    gang: if rng.below(5) == 0 { none } else { rng.below(4) },
+  })
+
+  counts: List<Int?> = List.filled_by(1 + rng.below(4), _ => some(rng.below(3)))
+  var lines = (counts + List<Int?>.filled(rng.below(3), none)).map(count => {
+    size = rng.below(if count is none { 2 } else { 3 }) + if count is none { 1 } else { 0 }
+    Line { count, demands: List.filled_by(size, _ => Demand.all[rng.below(Demand.all.size)]) }
+  })
+
+  rng.shuffle(edit people)
+  rng.shuffle(edit lines)
+  Day { people, lines, start: rng.below(5), is_descending: rng.below(2) == 0 }
+}
+
+test "the whole call agrees with a plain model" (seed: u32) {
+  var rng = random.new(Int(seed))
+  for _ in 0..10 {
+    day = random_day(edit rng)
+    expect day.printed() == day.expected()
+  }
+}
