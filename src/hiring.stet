@@ -2,7 +2,7 @@
 import ./calls
 import ./jobs { Sheet }
 import ./matching
-import ./order { Condition, Worker }
+import ./order { Condition, Worker, holds }
 import ./roster { Roster }
 
 pub type Outcome =
@@ -14,7 +14,22 @@ pub type Outcome =
 // `row` is the worker's position in the roster.
 pub data Turn { row: Int, outcome: Outcome }
 
+spec fn all_hold(conditions: [Condition], worker: Worker) -> Bool {
+  every condition in conditions { holds(condition, worker) }
+}
+
+spec fn is_skipped(sheet: Sheet, worker: Worker) -> Bool {
+  any skip in sheet.skips { all_hold(skip.conditions, worker) }
+}
+
+spec fn fits_job(sheet: Sheet, worker: Worker, at: Int) -> Bool {
+  job = sheet.jobs.get(at) else return false
+  not is_skipped(sheet, worker) and job.count > 0 and all_hold(job.conditions, worker)
+}
+
 fn meets_all(worker: Worker, conditions: [Condition]) -> Bool {
+  claim result == all_hold(conditions, worker)
+
   conditions.all(condition => worker.meets(condition))
 }
 
@@ -23,9 +38,22 @@ fn skipping_line(sheet: Sheet, worker: Worker) -> Int? {
 }
 
 fn fitting_jobs(sheet: Sheet, worker: Worker) -> List<Int> {
+  claim every job: Int { result.has(job) == fits_job(sheet, worker, job) }
+  claim every at in 0..result.size {
+    every before in 0..at { result[before] < result[at] }
+  }
+
   if skipping_line(sheet, worker) is not none { return [] }
   var fitting = List<Int>()
   for at, job in sheet.jobs {
+    invariant every earlier: Int {
+      fitting.has(earlier) == (earlier < at and fits_job(sheet, worker, earlier))
+    }
+
+    invariant every j in 0..fitting.size {
+      every i in 0..j { fitting[i] < fitting[j] }
+    }
+
     if job.count > 0 and meets_all(worker, job.conditions) { fitting.push(at) }
   }
 

@@ -4,9 +4,11 @@ import io
 import system
 import ./callout
 import ./explain
+import ./fields { have_own_names }
 import ./instructions
 import ./jobs { Sheet }
 import ./listing
+import ./order { reads_only }
 import ./parse { Problem, Rulebook }
 import ./recipe { Recipe }
 import ./roster { Roster }
@@ -54,6 +56,9 @@ fn load_rulebook(file: cli.File, start: Text?) -> Rulebook {
 }
 
 fn compile(file: cli.File, book: Rulebook) -> Recipe {
+  proved require have_own_names(book.fields)
+  proved require every rule in book.rules { reads_only(rule, book.fields) }
+
   recipe.compile(book.fields, book.rules) catch reason {
     fail refusal(file, wording.of_refusal(reason, book))
   }
