@@ -2,6 +2,8 @@
 // position in the jobs file. `fits` lists each worker's jobs, earliest first, and `counts` has each
 // job's places. A plan has each worker's job, if they have one.
 
+part proofs/matching
+
 // Nobody has a job that they don't fit, and no job has more than its count.
 pub spec fn is_valid(plan: [Int?], fits: [List<Int>], counts: [Int]) -> Bool {
   plan.size == fits.size
@@ -9,11 +11,6 @@ pub spec fn is_valid(plan: [Int?], fits: [List<Int>], counts: [Int]) -> Bool {
       if plan[turn] is some(job) { fits[turn].has(job) }
     })
     and every job in 0..counts.size { plan.count(given => given == job) <= counts[job] }
-}
-
-spec fn same_workers(one: [Int?], other: [Int?]) -> Bool {
-  one.size == other.size
-    and every turn in 0..one.size { (one[turn] is none) == (other[turn] is none) }
 }
 
 pub spec fn is_well_formed(fits: [List<Int>], counts: [Int]) -> Bool {
@@ -24,12 +21,36 @@ pub spec fn is_well_formed(fits: [List<Int>], counts: [Int]) -> Bool {
   }
 }
 
+pub spec fn filled(plan: [Int?]) -> Int { plan.count(given => given is not none) }
+
+// Everyone among the first few who works in `plan` works in `other` too, in whichever job.
+pub spec fn keeps_workers(other: [Int?], plan: [Int?], turns: Int) -> Bool {
+  other.size == plan.size and turns <= plan.size and every turn in 0..turns {
+    if plan[turn] is not none { other[turn] is not none }
+  }
+}
+
+// Everyone among the first few who works in `plan` has the same job in `other`.
+pub spec fn keeps_jobs(other: [Int?], plan: [Int?], turns: Int) -> Bool {
+  other.size == plan.size and turns <= plan.size and every turn in 0..turns {
+    if plan[turn] is not none { other[turn] == plan[turn] }
+  }
+}
+
+// This worker can't be given a job, unless an earlier one loses theirs.
+spec fn must_wait(turn: Int, plan: [Int?], fits: [List<Int>], counts: [Int]) -> Bool {
+  0 <= turn < plan.size and every other: List<Int?> {
+    if is_valid(other, fits, counts) and keeps_workers(other, plan, turn) { other[turn] is none }
+  }
+}
+
 // A plan that's being worked on.
 type Board {
   fits: [List<Int>],
   counts: [Int],
   plan: List<Int?>,
   places_left: List<Int>,
+  settled: Int = 0,         // those before this turn are never moved again
   movable: List<Set<Int>>,  // for each job, those in it who may still be moved
 
   // A blocked job is full, and those who could leave it fit only blocked jobs. So no moves can make
@@ -37,9 +58,21 @@ type Board {
   is_blocked: List<Bool>,
 }
   claim is_well_formed(@fits, @counts) and is_valid(@plan, @fits, @counts)
-  claim @movable.size == @counts.size and @is_blocked.size == @counts.size
   claim @places_left.size == @counts.size and every job in 0..@counts.size {
     @places_left[job] == @counts[job] - @plan.count(given => given == job)
+  }
+
+  claim 0 <= @settled <= @plan.size
+  claim @movable.size == @counts.size and every job in 0..@counts.size {
+    every turn: Int {
+      @movable[job].has(turn) == (@settled <= turn < @plan.size and @plan[turn] == job)
+    }
+  }
+
+  claim @is_blocked.size == @counts.size and every job in 0..@counts.size {
+    if @is_blocked[job] {
+      @places_left[job] == 0 and fit_only(@movable[job], @fits, @is_blocked)
+    }
   }
 
 fn Board.new(fits: [List<Int>], counts: [Int]) -> Board {
@@ -56,7 +89,7 @@ fn Board.new(fits: [List<Int>], counts: [Int]) -> Board {
 }
 
 fn Board.put(edit self, turn: Int, job: Int) {
-  proved require 0 <= turn < @plan.size and @plan[turn] is none
+  proved require @settled <= turn < @plan.size and @plan[turn] is none
   proved require @fits[turn].has(job) and @places_left[job] > 0
 
   @plan[turn] = job
@@ -66,6 +99,8 @@ fn Board.put(edit self, turn: Int, job: Int) {
 
 // Takes a worker out of their job, and returns it.
 fn Board.lift(edit self, turn: Int) -> Int {
+  proved require @settled <= turn < @plan.size
+
   job = @plan[turn] else panic("only a worker who has a job is moved")
   @plan[turn] = none
   @places_left[job] += 1
@@ -84,20 +119,43 @@ type Search =
 
 // Looks, breadth first, for a chain of moves from a full job to one with a place left.
 fn Board.search(self, start: Int) -> Search {
-  proved require 0 <= start < @counts.size
+  proved require 0 <= start < @counts.size and @places_left[start] == 0 and not @is_blocked[start]
   claim if result is :opening(end, movers) {
-    0 <= end < @counts.size
-      and @places_left[end] > 0
-      and every job, turn in movers { 0 <= turn < @fits.size and @fits[turn].has(job) }
+    0 <= end < @counts.size and @places_left[end] > 0 and @can_move(movers)
   }
 
-  claim if result is :dead_end(is_reached) { is_reached.size == @counts.size and is_reached[start] }
+  claim if result is :dead_end(is_reached) {
+    stay_blocked(@is_blocked, is_reached) and is_reached[start] and every job in 0..@counts.size {
+      if is_reached[job] {
+        @places_left[job] == 0 and fit_only(@movable[job], @fits, is_reached)
+      }
+    }
+  }
 
   var is_reached = copy @is_blocked, movers = Map<Int, Int>(), queue: List<Int> = [start], at = 0
   is_reached[start] = true
   while at < queue.size {
-    for turn in @movable[queue[at]] {
-      for job in @fits[turn] {
+    invariant @is_searching(is_reached, queue, at) and is_reached[start] and @can_move(movers)
+
+    spec from = queue[at]
+    holders = @movable[queue[at]]
+    for turn in holders {
+      invariant @is_searching(is_reached, queue, at) and is_reached[start] and @can_move(movers)
+      invariant at < queue.size and queue[at] == from
+      invariant every done in 0..@fits.size {
+        if @movable[from].has(done) and not _rest.has(done) {
+          every job in @fits[done] { is_reached[job] }
+        }
+      }
+
+      spec before = is_reached
+      for tried, job in @fits[turn] {
+        invariant @is_searching(is_reached, queue, at)
+          and stay_blocked(before, is_reached)
+          and @can_move(movers)
+        invariant at < queue.size and queue[at] == from
+        invariant every i in 0..tried { is_reached[@fits[turn][i]] }
+
         if is_reached[job] { continue }
         movers[job] = turn
         if @places_left[job] > 0 { return :opening(job, movers) }
@@ -115,9 +173,10 @@ fn Board.search(self, start: Int) -> Search {
 // Moves others between jobs until this one has a place left, or else blocks it.
 fn Board.make_room(edit self, job: Int) {
   proved require 0 <= job < @counts.size
+  claim @follows(old self)
+    and same_workers(@plan, old @plan)
+    and stay_blocked(old @is_blocked, @is_blocked)
   claim @is_blocked[job] or @places_left[job] > 0
-  claim @fits == old @fits and @counts == old @counts
-  claim same_workers(@plan, old @plan)
 
   if @is_blocked[job] or @places_left[job] > 0 { return }
   match take @search(job) {
@@ -125,8 +184,10 @@ fn Board.make_room(edit self, job: Int) {
     :opening(end, movers) => {
       var open = end
       while open != job {
-        invariant 0 <= open < @counts.size and @places_left[open] > 0
-        invariant same_workers(@plan, old @plan) and @fits == old @fits and @counts == old @counts
+        invariant @follows(old self)
+          and same_workers(@plan, old @plan)
+          and @is_blocked == old @is_blocked
+        invariant 0 <= open < @counts.size and @places_left[open] > 0 and @can_move(movers)
 
         turn = movers.get(open) else panic("the chain leads back to where the search began")
         vacated = @lift(turn)
@@ -139,14 +200,19 @@ fn Board.make_room(edit self, job: Int) {
 
 // Gives a worker the earliest job that they fit and that room can be made in, if there's one.
 fn Board.seat(edit self, turn: Int) {
-  proved require 0 <= turn < @plan.size and @plan[turn] is none
-  claim @fits == old @fits and @counts == old @counts
-  claim every other in 0..@plan.size {
-    other == turn or (@plan[other] is none) == ((old @plan)[other] is none)
+  proved require @settled <= turn < @plan.size and @plan[turn] is none
+  claim @follows(old self) and stay_blocked(old @is_blocked, @is_blocked)
+  claim same_workers(@plan.with_item_at(turn, none), old @plan)
+  claim if @plan[turn] is some(given) { not @is_blocked[given] }
+  claim every job in @fits[turn] {
+    @is_blocked[job] or (@plan[turn] is some(given) and given <= job)
   }
 
-  for job in @fits[turn] {
-    invariant same_workers(@plan, old @plan) and @fits == old @fits and @counts == old @counts
+  for tried, job in @fits[turn] {
+    invariant @follows(old self)
+      and same_workers(@plan, old @plan)
+      and stay_blocked(old @is_blocked, @is_blocked)
+    invariant every i in 0..tried { @is_blocked[@fits[turn][i]] }
 
     @make_room(job)
     if not @is_blocked[job] {
@@ -156,29 +222,83 @@ fn Board.seat(edit self, turn: Int) {
   }
 }
 
-// Gives a worker who was taken their job for good: the earliest that leaves places for the rest.
-fn Board.settle(edit self, turn: Int) {
-  if @plan[turn] is none { return }
-  _ = @lift(turn)
-  @seat(turn)
-  job = @plan[turn] else panic("the place that they left is still free")
-  _ = @movable[job].swap_remove(turn)
+// Gives the next worker, if they were taken, their job for good: the earliest that leaves places
+// for the rest.
+fn Board.settle_next(edit self) {
+  proved require @settled < @plan.size
+  claim @fits == old @fits and @counts == old @counts and @settled == old @settled + 1
+  claim same_workers(@plan, old @plan)
+
+  turn = @settled
+  if @plan[turn] is not none {
+    _ = @lift(turn)
+    @seat(turn)
+    job = @plan[turn] else panic("the place that they left is still free")
+    _ = @movable[job].swap_remove(turn)
+  }
+
+  @settled += 1
 }
 
-// Goes down the order twice: to decide who works, and then which job each of them gets.
-pub fn assign(fits: [List<Int>], counts: [Int]) -> List<Int?> {
+// Goes down the order, and takes each worker who can be given a place.
+fn take_workers(fits: [List<Int>], counts: [Int]) -> Board {
   proved require is_well_formed(fits, counts)
-  claim is_valid(result, fits, counts)
+  claim result.fits == fits and result.counts == counts and result.settled == 0
+  claim are_shut_out(result, fits.size)
+  claim every turn in 0..fits.size {
+    if result.plan[turn] is none { must_wait(turn, result.plan, fits, counts) }
+  }
 
   var board = Board(fits, counts)
   for turn in 0..fits.size {
-    invariant board.fits == fits and board.counts == counts
+    invariant board.fits == fits and board.counts == counts and board.settled == 0
     invariant every later in turn..fits.size { board.plan[later] is none }
+    invariant are_shut_out(board, turn)
+    invariant every earlier in 0..turn {
+      if board.plan[earlier] is none { must_wait(earlier, board.plan, fits, counts) }
+    }
 
     board.seat(turn)
+    prove every other: List<Int?> {
+      if board.plan[turn] is none
+          and is_valid(other, fits, counts)
+          and keeps_workers(other, board.plan, turn) {
+        other[turn] is none
+      }
+    } by {
+      blocked_jobs_take_nobody(board, other, turn)
+    }
   }
 
-  for turn in 0..fits.size { board.settle(turn) }
+  board
+}
 
+// Decides who works, and then which job each of them gets.
+pub fn assign(fits: [List<Int>], counts: [Int]) -> List<Int?> {
+  proved require is_well_formed(fits, counts)
+  claim is_valid(result, fits, counts)
+  claim every other: List<Int?> {
+    if is_valid(other, fits, counts) { filled(other) <= filled(result) }
+  }
+
+  claim every turn in 0..fits.size {
+    if result[turn] is none { must_wait(turn, result, fits, counts) }
+  }
+
+  var board = take_workers(fits, counts)
+  spec taken = board.plan
+  prove every other: List<Int?> {
+    if is_valid(other, fits, counts) { filled(other) <= filled(taken) }
+  } by {
+    no_plan_fills_more(board, other)
+  }
+
+  while board.settled < fits.size {
+    invariant board.fits == fits and board.counts == counts and same_workers(board.plan, taken)
+
+    board.settle_next()
+  }
+
+  proof same_workers_fill_as_many(board.plan, taken)
   board.plan
 }
