@@ -44,6 +44,18 @@ spec fn must_wait(turn: Int, plan: [Int?], fits: [List<Int>], counts: [Int]) -> 
   }
 }
 
+// This worker can't have an earlier job, unless someone ahead of them changes jobs or someone loses
+// theirs.
+spec fn has_earliest(turn: Int, plan: [Int?], fits: [List<Int>], counts: [Int]) -> Bool {
+  0 <= turn < plan.size and every other: List<Int?> {
+    if is_valid(other, fits, counts)
+        and keeps_workers(other, plan, plan.size)
+        and keeps_jobs(other, plan, turn) {
+      if plan[turn] is some(given) { other[turn] is some(job) and given <= job }
+    }
+  }
+}
+
 // A plan that's being worked on.
 type Board {
   fits: [List<Int>],
@@ -227,13 +239,15 @@ fn Board.seat(edit self, turn: Int) {
 fn Board.settle_next(edit self) {
   proved require @settled < @plan.size
   claim @fits == old @fits and @counts == old @counts and @settled == old @settled + 1
-  claim same_workers(@plan, old @plan)
+  claim same_workers(@plan, old @plan) and keeps_jobs(@plan, old @plan, old @settled)
+  claim has_earliest(old @settled, @plan, @fits, @counts)
 
   turn = @settled
   if @plan[turn] is not none {
     _ = @lift(turn)
     @seat(turn)
     job = @plan[turn] else panic("the place that they left is still free")
+    prove has_earliest(turn, @plan, @fits, @counts) by { earlier_jobs_are_out(self, turn) }
     _ = @movable[job].swap_remove(turn)
   }
 
@@ -285,6 +299,8 @@ pub fn assign(fits: [List<Int>], counts: [Int]) -> List<Int?> {
     if result[turn] is none { must_wait(turn, result, fits, counts) }
   }
 
+  claim every turn in 0..fits.size { has_earliest(turn, result, fits, counts) }
+
   var board = take_workers(fits, counts)
   spec taken = board.plan
   prove every other: List<Int?> {
@@ -295,6 +311,7 @@ pub fn assign(fits: [List<Int>], counts: [Int]) -> List<Int?> {
 
   while board.settled < fits.size {
     invariant board.fits == fits and board.counts == counts and same_workers(board.plan, taken)
+    invariant every turn in 0..board.settled { has_earliest(turn, board.plan, fits, counts) }
 
     board.settle_next()
   }

@@ -120,6 +120,24 @@ proof fn blocked_jobs_take_nobody(board: Board, other: [Int?], turn: Int) {
   crowd_is_larger(board.plan, other, board.is_blocked, turn)
 }
 
+proof fn earlier_jobs_are_out(board: Board, turn: Int) {
+  require turn == board.settled, turn < board.plan.size
+  require board.plan[turn] is some(given)
+    and not board.is_blocked[given]
+    and every job in board.fits[turn] { board.is_blocked[job] or given <= job }
+  claim has_earliest(turn, board.plan, board.fits, board.counts)
+
+  prove every other: List<Int?> {
+    if is_valid(other, board.fits, board.counts)
+        and keeps_workers(other, board.plan, other.size)
+        and keeps_jobs(other, board.plan, turn) {
+      not is_in(other[turn], board.is_blocked, board.counts.size)
+    }
+  } by {
+    blocked_jobs_take_nobody(board, other, turn)
+  }
+}
+
 proof fn fills_no_more_elsewhere(plan: [Int?], other: [Int?], jobs: [Bool]) {
   require plan.size == other.size
   require every at in 0..plan.size {
