@@ -119,6 +119,10 @@ pub fn build(compiled: Recipe, worker: Worker) -> Text {
 
 // Compares two workers by one rule alone, which applies to them both.
 pub fn is_preferred(rule: Rule, a: Worker, b: Worker) -> Bool {
+  proved require applies(rule, a) and applies(rule, b)
+  claim result == prefers(rule, a, b)
+
+  proof part_shows_preference(rule, a, b)
   spell(encode_rule(rule, a)) < spell(encode_rule(rule, b))
 }
 

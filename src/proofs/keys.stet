@@ -127,3 +127,12 @@ proof fn parts_show_preference(rules: [Rule], at: Int, a: Worker, b: Worker) {
   if prefers(rules[at], b, a) { preference_is_kept(rules[at], b, a, [], []) }
   if ties(rules[at], a, b) { tie_is_kept(rules, at, a, b) }
 }
+
+proof fn part_shows_preference(rule: Rule, a: Worker, b: Worker) {
+  require applies(rule, a), applies(rule, b)
+  claim spelled('-', rule_groups(rule, a)).less(spelled('-', rule_groups(rule, b)))
+    == prefers(rule, a, b)
+
+  if prefers(rule, a, b) { preference_is_kept(rule, a, b, [], []) }
+  if prefers(rule, b, a) { preference_is_kept(rule, b, a, [], []) }
+}
