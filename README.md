@@ -7,14 +7,16 @@ as plain text, in any list, and you have the order of calls.
     tmp/dispatch recipe examples/hall.rules --start 400
     tmp/dispatch roster examples/hall.rules examples/roster.csv --start 400
     tmp/dispatch why    examples/hall.rules examples/roster.csv --start 400 7 31
+    tmp/dispatch call   examples/hall.rules examples/roster.csv examples/today.jobs --start 400
 
 - `recipe` prints how to build a key by hand ([sample](examples/recipe.txt)).
 - `roster` prints the workers in order, with their keys. With `--csv` it prints CSV, key first.
 - `why` prints the rule that decides between two workers ([sample](examples/why.txt)). Name them by
   the unique field that the rules end with.
+- `call` hands out the day's jobs in that order ([sample](examples/call.txt)).
 
-It exits with 1 if it refuses the rules, the roster or a value, with 2 for a wrong command line or a
-file that it can't read, and with 3 if output was lost.
+It exits with 1 if it refuses the rules, the roster, the jobs or a value, with 2 for a wrong command
+line or a file that it can't read, and with 3 if output was lost.
 
 A key looks like `K-501.001-498.199-208.205.001-501.058`, with one part for each rule. Keys differ
 only in groups of three digits, so a list may ignore case or punctuation, or sort digits as numbers.
@@ -68,6 +70,34 @@ Rules are refused unless:
 
 The roster is a comma-separated UTF-8 file, whose first row that isn't blank names the columns.
 
+## Jobs
+
+A jobs file has lines like these, in any order, and at least one `need`.
+
+    need 2 crane if skills has crane and class is A
+    need 10 "Pier 4 general"
+    skip if card is 12 or 44
+
+`need` gives a count of places, from 0 to 1000000, a job's name and any conditions. A name can't
+have a control character, or repeat another in either case. `skip if` leaves out everyone who meets
+all of its conditions. Conditions, quotes and comments are as in a rules file, and use its fields,
+but no rule has to settle them.
+
+- **Who works.** A worker who isn't skipped *fits* a job if they meet its conditions and its count
+  is above 0. Going down the order of calls, a worker is taken if they and everyone already taken
+  can all have places that they fit. Whoever fits a job but gets none *waits*.
+- **Which job.** Then each in turn gets the earliest job in the file that they fit, that has a place
+  left, and that still leaves places for the rest who were taken.
+- **The output** has each turn, down to the last worker who gets a job, and then the jobs that have
+  places left. The exit code is 0 even if some do.
+- **Tomorrow's start** is the last line, if a rule is `rotating from --start`. If several are, it
+  goes by the first. The rotation is everyone who meets that rule's `when` and has a value in its
+  field. Of those who wait, the start is the cell of whoever comes first by that rule alone, or in a
+  tie, has the earlier turn. If nobody in the rotation gets a job, or none of them waits, it's
+  today's start again. Nothing is saved, so give it as `--start` tomorrow.
+
+20,000 workers, 100 jobs and 3,000 places take about a second.
+
 ## What's proved
 
 **The order,** for all rules once they've been parsed. [src/order.stet](src/order.stet) defines it,
@@ -98,11 +128,27 @@ with no mention of keys.
   was made from, less any old `dispatch_key` column. Every declared field keeps its column. The
   table has the same cells before it's laid out.
 
+**The day's jobs,** for any jobs file once it's been parsed, and up to the point of printing. The
+claims are on `fill` in [src/hiring.stet](src/hiring.stet), and in
+[src/rotation.stet](src/rotation.stet).
+- Everyone has one turn, in the order of calls. Nobody gets two jobs, a job that they don't fit, or
+  work while skipped, and no job gets more than its count.
+- No other way of handing out the jobs fills more places.
+- Nobody waits who could work by moving others between jobs, or by replacing someone later.
+- Nobody who works could have an earlier job, while those ahead keep theirs and the rest still work.
+- A worker with no job has the true reason: the first `skip` that they meet, that they fit no job,
+  or that they wait.
+- Given the rotating rule, the right worker is picked for the next start, and nobody is picked just
+  when the start should stay. Finding that rule and that worker's cell is only tested.
+
 ## What's only tested
 
 - **Turning the words of a rules file into rules,** such as that `not` or `descending` is noticed.
   [src/model.tests](src/model.tests) compares what's printed with a plain model, for each kind of
   rule and condition on each kind of field, and for generated lists of rules.
+- **Reading a jobs file, and printing the call:** the names, where the list stops, the unfilled
+  counts and the next start. [src/day_model.tests](src/day_model.tests) compares the whole output
+  with a plain model, which tries every way of handing out the jobs.
 - **What counts as the same:** a text's plain form, and whether a heading or a choice matches in
   another case. The proofs take those as given.
 - **That a valid roster is accepted,** and that a `when` is taken as settled wherever this page says
@@ -114,5 +160,5 @@ with no mention of keys.
   line, reading files and printing.
 - **Sorts that aren't byte by byte:** `sort -f`, `-d` and `-V`. No spreadsheet has been tried.
 
-The program isn't proved never to crash. A few indexes and sums are checked as it runs, and would
-stop it with code 101.
+The program isn't proved to finish, or never to crash. A few indexes, sums and lookups are checked as
+it runs, and would stop it with code 101.

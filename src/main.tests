@@ -7,6 +7,8 @@ const hall_rules: Str = embed "../examples/hall.rules"
 const hall_roster: Str = embed "../examples/roster.csv"
 const hall_recipe: Str = embed "../examples/recipe.txt"
 const hall_why: Str = embed "../examples/why.txt"
+const hall_jobs: Str = embed "../examples/today.jobs"
+const hall_call: Str = embed "../examples/call.txt"
 
 fn with_hall(scene: fn()) {
   scenarios.run(
@@ -24,6 +26,13 @@ fn refused(message: Str) -> CommandResult {
 test "the example's recipe" with scenarios {
   with_hall(() => {
     expect run_command("recipe rules --start 400") == CommandResult { stdout: hall_recipe }
+  })
+}
+
+test "the example's call" with scenarios {
+  with_hall(() => {
+    write_file("jobs", hall_jobs)
+    expect run_command("call rules roster jobs --start 400") == CommandResult { stdout: hall_call }
   })
 }
 
