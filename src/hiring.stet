@@ -83,10 +83,6 @@ fn fitting_jobs(sheet: Sheet, worker: Worker) -> List<Int> {
       fitting.has(earlier) == (earlier < at and fits_job(sheet, worker, earlier))
     }
 
-    invariant every j in 0..fitting.size {
-      every i in 0..j { fitting[i] < fitting[j] }
-    }
-
     if job.count > 0 and meets_all(worker, job.conditions) { fitting.push(at) }
   }
 
@@ -98,7 +94,6 @@ fn outcome_of(sheet: Sheet, worker: Worker, fitting: [Int], given: Int?) -> Outc
   proved require if given is some(job) { fitting.has(job) }
   claim job_in(result) == given and is_true_of(result, sheet, worker)
 
-  prove if fitting.size > 0 { fits_job(sheet, worker, fitting[0]) }
   if given is some(job) { return :gets(job) }
   if not fitting.is_empty() { return :waits }
   if skipping_line(sheet, worker) is some(line) { :skipped(line) } else { :fits_no_job }

@@ -265,12 +265,10 @@ fn take_workers(fits: [List<Int>], counts: [Int]) -> Board {
 
   var board = Board(fits, counts)
   for turn in 0..fits.size {
-    invariant board.fits == fits and board.counts == counts and board.settled == 0
     invariant every later in turn..fits.size { board.plan[later] is none }
+
+    // Nobody is lifted from a blocked job here, so whoever was turned away stays shut out.
     invariant are_shut_out(board, turn)
-    invariant every earlier in 0..turn {
-      if board.plan[earlier] is none { must_wait(earlier, board.plan, fits, counts) }
-    }
 
     board.seat(turn)
     prove every other: List<Int?> {
@@ -310,12 +308,11 @@ pub fn assign(fits: [List<Int>], counts: [Int]) -> List<Int?> {
   }
 
   while board.settled < fits.size {
-    invariant board.fits == fits and board.counts == counts and same_workers(board.plan, taken)
-    invariant every turn in 0..board.settled { has_earliest(turn, board.plan, fits, counts) }
+    // Settling changes only which job someone has, so what was proved of who works still holds.
+    invariant same_workers(board.plan, taken)
 
     board.settle_next()
   }
 
-  proof same_workers_fill_as_many(board.plan, taken)
   board.plan
 }

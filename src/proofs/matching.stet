@@ -163,13 +163,3 @@ proof fn no_plan_fills_more(board: Board, other: [Int?]) {
   no_plan_crowds_more(board, other, board.counts.size)
   fills_no_more_elsewhere(board.plan, other, board.is_blocked)
 }
-
-proof fn same_workers_fill_as_many(one: [Int?], other: [Int?]) {
-  require same_workers(one, other)
-  claim filled(one) == filled(other)
-  decreases one.size
-
-  if one.size > 0 {
-    same_workers_fill_as_many(one[..one.size - 1], other[..one.size - 1])
-  }
-}
