@@ -1,10 +1,10 @@
 # Notes
 
 ## Open questions
-- **What if the next start has a line break or an escape in it?** Only a text can. `call` is to print
-  it as written, but also as its last line. So a line break is printed as a space, which reads as
-  the same value. Any other control character but a tab is printed as U+FFFD. `--start` refuses a
-  text with one of those, so the dispatcher would have to mend that cell anyway.
+- **Can a worker have the job that they asked for, if someone who'd otherwise work would then wait?**
+  The ticket doesn't say what "can have" means. Say that Ada asks for the one crane, and Lin, who's
+  later, fits nothing else. Giving it to Ada would break rule 8 or 9, so it's taken that she can't
+  have it. Lin gets the crane, and Ada another job. So asking never changes who works.
 
 ## Rules that must always hold
 1. Sorting the keys as plain text calls the workers in exactly the order that the rules define,
@@ -21,6 +21,10 @@
 8. No other way of handing out the jobs fills more places.
 9. Nobody waits who could work by moving others between jobs, or by replacing someone later in the
    order.
+10. A worker who can have a job that they asked for never loses it to someone later in the order.
+    They can have it if they fit it, those ahead have left a place in it, and taking that leaves
+    places for the rest who were taken.
+11. A jobs file with no `prefer` line gives the same call as it did before there were such lines.
 
 ## Other rules that a user would notice
 - The unique field has to be the very last rule, with no `when`. Rules that have one only earlier,
@@ -52,9 +56,13 @@
   declared field, the roster is refused. The CSV has each cell as it was written, even one that a
   spreadsheet would run as a formula.
 - `call` goes down the order, and takes a worker if they and all who are already taken can have
-  places at once. Then each in turn gets the earliest job that leaves places for the rest.
+  places at once. Then each in turn gets the first job that they asked for and can have, or else the
+  earliest in the file that they can have.
 - The next start is the value of whoever comes first, by the first `--start` rule alone, among those
   in its rotation who wait. It stays as it was if none of them waits, or none of them gets a job.
+- The next start is printed as it's written, except that a line break is printed as a space, which
+  reads as the same value, and any other control character but a tab as U+FFFD.
 - A job's count is digits alone, so `+2`, `2.0` and `1,000` are refused. A direction mark in a job's
   name counts as a control character. Spaces just inside its quotes are dropped.
 - `call` reads the rules, then the roster, then the jobs, and reports only the first mistake.
+- A file that has `prefer` lines and no `need` is refused at the first of them, for naming no job.
