@@ -231,6 +231,18 @@ test "a bad jobs file is refused with its name and line, and calls nobody" with 
   })
 }
 
+test "a bad prefer line is refused with its file and line, and calls nobody" with scenarios {
+  with_hall(() => {
+    rotate_casuals()
+    expect call(
+      ["prefer general if card is 7", "prefer crane if card is 31", "need 2 general"],
+      "--start 400",
+    ) == refused("today.jobs:2: no job in this file is named crane")
+    expect call(["need 2 general", "prefer general if card is 7", "prefer general"], "--start 400")
+      == refused("today.jobs:3: expected `if`, but found the end of the line")
+  })
+}
+
 test "other failures are as for the keyed roster" with scenarios {
   with_hall(() => {
     expect run_command("call rules roster x")

@@ -1,4 +1,5 @@
-// Reads a jobs file, which has one `need` or one `skip` on each line. README.md has the grammar.
+// Reads a jobs file, which has one `need`, `skip` or `prefer` on each line. README.md has the
+// grammar.
 import text_search
 import ./fields { Field, Mistake }
 import ./order { Condition }
@@ -12,8 +13,14 @@ pub type Count = Int where 0 <= it <= max_count
 pub data Job { name: Text, count: Count, conditions: List<Condition> = [] }
 pub data Skip { line: Int, conditions: List<Condition> }
 
-// Both lists are in the file's order.
-pub data Sheet { jobs: List<Job> = [], skips: List<Skip> = [] }
+// Whoever meets the conditions asks for the job, which is a position among the sheet's jobs.
+pub data Request { job: Int, conditions: List<Condition> }
+
+// Each list is in the file's order.
+pub data Sheet { jobs: List<Job> = [], skips: List<Skip> = [], requests: List<Request> = [] }
+
+// A `prefer` line as it's written. Its job may be further down the file.
+data Prefer { line: Int, name: Text, conditions: List<Condition> }
 
 // Reads what follows `if`.
 fn parse_conditions(edit line: Tokens, declared: [Field]) -> List<Condition> {
@@ -33,20 +40,28 @@ fn parse_count(edit line: Tokens) -> Count {
   fail Mistake { message: "a job can have 0 to {max_count} places, not {text}" }
 }
 
+fn find_job(needed: [Job], name: Str) -> Int? {
+  needed.find_where(job => text_search.equals_no_case(job.name, name))
+}
+
 fn parse_name(edit line: Tokens, earlier: [Job]) -> Text {
   name = line.next_text("a job's name")
   if name.char_list().any(char => char.is_unsafe_to_print()) {
     fail Mistake { message: "{name} has a control character" }
   }
 
-  if earlier.any(job => text_search.equals_no_case(job.name, name)) {
-    fail Mistake { message: "{name} is needed twice" }
-  }
+  if find_job(earlier, name) is not none { fail Mistake { message: "{name} is needed twice" } }
 
   name
 }
 
-fn Sheet.add_line(edit self, number: Int, text: Str, declared: [Field]) {
+fn Sheet.add_line(
+  edit self,
+  edit prefers: List<Prefer>,
+  number: Int,
+  text: Str,
+  declared: [Field],
+) {
   var line = Tokens(text)
   if line.is_at_end() { return }
   if line.eat("need") {
@@ -62,19 +77,29 @@ fn Sheet.add_line(edit self, number: Int, text: Str, declared: [Field]) {
   } else if line.eat("skip") {
     line.demand("if")
     @skips.push(Skip { line: number, conditions: parse_conditions(edit line, declared) })
+  } else if line.eat("prefer") {
+    name = line.next_text("a job's name")
+    line.demand("if")
+    prefers.push(Prefer { line: number, name, conditions: parse_conditions(edit line, declared) })
   } else {
-    fail line.expected("`need` or `skip if`")
+    fail line.expected("`need`, `skip if` or `prefer`")
   }
 
   if not line.is_at_end() { fail line.expected("the end of the line") }
 }
 
 pub fn read(text: Str, declared: [Field]) -> Sheet {
-  var sheet = Sheet {}
+  var sheet = Sheet {}, prefers = List<Prefer>()
   for index, line in text.trim_prefix("\u{feff}").lines() {
-    sheet.add_line(index + 1, line, declared) catch mistake {
+    sheet.add_line(edit prefers, index + 1, line, declared) catch mistake {
       fail Problem { line: index + 1, message: mistake.message }
     }
+  }
+
+  for prefer in prefers {
+    job = find_job(sheet.jobs, prefer.name)
+      else fail Problem { line: prefer.line, message: "no job in this file is named {prefer.name}" }
+    sheet.requests.push(Request { job, conditions: prefer.conditions })
   }
 
   if sheet.jobs.is_empty() {

@@ -38,6 +38,40 @@ test "needs and skips come in any order, among comments and blank lines" {
   }
 }
 
+test "a prefer line names a job above or below it, in either case" {
+  lines: List<Text> = [
+    `PREFER " pier #4 " IF hours < 40 AND skills has crane  # and not the crane`,
+    "need 1 Grúa",
+    `need 0 "Pier #4"`,
+    "prefer GRÚA if skills has crane",
+    "prefer Grúa if skills has crane",
+    "prefer if if hours < 40",
+    "need 1 if",
+  ]
+
+  expect sheet_of(lines.join("\n")).requests == [
+    Request { job: 1, conditions: [under_forty, has_crane] },
+    Request { job: 0, conditions: [has_crane] },
+    Request { job: 0, conditions: [has_crane] },
+    Request { job: 2, conditions: [under_forty] },
+  ]
+}
+
+test "a prefer line needs a name and a condition" {
+  expect complaint_about("prefer") == "expected a job's name, but found the end of the line"
+  expect complaint_about("prefer Grúa") == "expected `if`, but found the end of the line"
+  expect complaint_about("prefer if card is 7") == "expected `if`, but found `card`"
+  expect complaint_about("prefer top handler if card is 7") == "expected `if`, but found `handler`"
+}
+
+test "the first unknown job is reported, once every line has been read" {
+  expect complaint_about("prefer Grua if card is 7\nprefer gate if card is 7")
+    == "no job in this file is named Grua"
+  expect complaint("prefer gate if card is 7\nneed 1 yard\nprefer yard")
+    == (some(3), "expected `if`, but found the end of the line")
+  expect complaint("\nprefer gate if card is 7") == (some(2), "no job in this file is named gate")
+}
+
 test "a count is digits, up to a million" {
   count = each("-1", "-0", "+2", "2.0", "1000001", "99999999999999999999", "1_000", "two")
   expect complaint_about("need {count} lasher") == "a job can have 0 to 1000000 places, not {count}"
@@ -57,7 +91,7 @@ test "a name can't have a control character" {
 }
 
 test "a mistake in a condition is explained" {
-  start = each("need 1 lasher if", "skip if", "skip if card is 7 and")
+  start = each("need 1 lasher if", "skip if", "skip if card is 7 and", "prefer Grúa if")
   expect complaint_about(start) == "expected a field's name, but found the end of the line"
   expect complaint_about("{start} status is away") == "no field in the rules is named status"
   expect complaint_about("{start} skills has oar").starts_with("skills must be one of")
@@ -67,8 +101,9 @@ test "a mistake in a condition is explained" {
 }
 
 test "any other line is refused" {
-  expect complaint_about("by card") == "expected `need` or `skip if`, but found `by`"
-  expect complaint_about("field x: text") == "expected `need` or `skip if`, but found `field`"
+  expect complaint_about("by card") == "expected `need`, `skip if` or `prefer`, but found `by`"
+  expect complaint_about("field x: text")
+    == "expected `need`, `skip if` or `prefer`, but found `field`"
   expect complaint_about("skip card is 7") == "expected `if`, but found `card`"
   expect complaint_about("need 2") == "expected a job's name, but found the end of the line"
   expect complaint_about("need 2 top handler")
