@@ -220,6 +220,175 @@ test "a worker is named as by `why`, and can't add a line of their own" with sce
   })
 }
 
+test "a worker gets the job that they asked for, though it's listed later" with scenarios {
+  with_hall(() => {
+    rotate_casuals()
+    expect call(
+      ["need 3 general", "need 1 crane if skills has crane", "prefer crane if card is 7"],
+      "--start 400",
+    )
+      == printed([
+        "1. Émile Roy (card 7) gets crane",
+        "2. Marta Kowalski (card 31) gets general",
+        "3. Lin (card 12) gets general",
+        "4. Dee Walker (card 44) gets general",
+        "All jobs are filled.",
+        "Next start: 400",
+      ])
+  })
+}
+
+test "of two who ask for one place the earlier gets it, named as in its need" with scenarios {
+  with_hall(() => {
+    rotate_casuals()
+    expect call(
+      [
+        `PREFER "pier 4" IF class is A and hours > 10  # both Marta and Lin`,
+        "need 2 general",
+        `need 1 "Pier 4"`,
+      ],
+      "--start 400",
+    )
+      == printed([
+        "1. Émile Roy (card 7) gets general",
+        "2. Marta Kowalski (card 31) gets Pier 4",
+        "3. Lin (card 12) gets general",
+        "All jobs are filled.",
+        "Next start: 400",
+      ])
+  })
+}
+
+test "a worker who asks for several jobs tries them in the order of the lines" with scenarios {
+  with_hall(() => {
+    rotate_casuals()
+    expect call(
+      [
+        "need 2 general",
+        "need 1 gate",
+        "need 1 yard",
+        "prefer yard if hours < 25",
+        "prefer gate if card is 7 or 31",
+        "prefer yard if card is 7",
+      ],
+      "--start 400",
+    )
+      == printed([
+        "1. Émile Roy (card 7) gets yard",
+        "2. Marta Kowalski (card 31) gets gate",
+        "3. Lin (card 12) gets general",
+        "4. Dee Walker (card 44) gets general",
+        "All jobs are filled.",
+        "Next start: 400",
+      ])
+  })
+}
+
+test "whoever asks for nothing gets the earliest job, even if someone later asked for it"
+    with scenarios {
+  with_hall(() => {
+    rotate_casuals()
+    expect call(
+      ["need 1 gate", "need 1 yard", "prefer gate if card is 31", "prefer yard if card is 99999"],
+      "--start 400",
+    )
+      == printed([
+        "1. Émile Roy (card 7) gets gate",
+        "2. Marta Kowalski (card 31) gets yard",
+        "All jobs are filled.",
+        "Next start: 400",
+      ])
+  })
+}
+
+test "a job that has no places, or none left, is passed over" with scenarios {
+  with_hall(() => {
+    rotate_casuals()
+    expect call(
+      [
+        "need 1 general",
+        "need 0 gate",
+        "need 2 yard",
+        "prefer gate if card is 204",
+        "prefer yard if card is 204 or 400 or 512",
+        "skip if class is A",
+      ],
+      "--start 400",
+    )
+      == printed([
+        "1. Émile Roy (card 7) is skipped by line 6",
+        "2. Marta Kowalski (card 31) is skipped by line 6",
+        "3. Lin (card 12) is skipped by line 6",
+        "4. Dee Walker (card 44) is skipped by line 6",
+        "5. Ada Okafor (card 204) gets yard",
+        "6. Kim Park (card 400) gets yard",
+        "7. card 0512 gets general",
+        "All jobs are filled.",
+        "Next start: 1001",
+      ])
+  })
+}
+
+test "asking may change which places are left unfilled" with scenarios {
+  with_hall(() => {
+    rotate_casuals()
+    expect call(
+      ["need 9 general", "need 3 crane if skills has crane", "prefer crane if skills has crane"],
+      "--start 400",
+    )
+      == printed([
+        "1. Émile Roy (card 7) gets crane",
+        "2. Marta Kowalski (card 31) gets crane",
+        "3. Lin (card 12) gets general",
+        "4. Dee Walker (card 44) gets general",
+        "5. Ada Okafor (card 204) gets general",
+        "6. Kim Park (card 400) gets general",
+        "7. card 0512 gets general",
+        "8. Tui Faleolo (card 1001) gets general",
+        "9. Sam Ortiz (card 377) gets general",
+        "Unfilled: 2 general",
+        "Unfilled: 1 crane",
+        "Next start: 400",
+      ])
+  })
+}
+
+test "asking gives nobody a job that they don't fit, or work while skipped" with scenarios {
+  with_hall(() => {
+    expect call([
+      "need 2 general",
+      "need 1 lasher if skills has lasher",
+      "skip if card is 7",
+      "prefer lasher if card is 7 or 31",
+    ])
+      == printed([
+        "1. Émile Roy (card 7) is skipped by line 3",
+        "2. Marta Kowalski (card 31) gets general",
+        "3. Lin (card 12) gets lasher",
+        "4. Dee Walker (card 44) gets general",
+        "All jobs are filled.",
+      ])
+  })
+}
+
+test "a worker can't have a job if that would leave a place empty, or someone waiting"
+    with scenarios {
+  with_hall(() => {
+    // Marta fits only the crane. Nobody else could be the lasher, or only Lin, who's after her.
+    lashers = each("card is 7", "skills has lasher")
+    expect call([
+      "need 1 crane if skills has crane",
+      "need 1 lasher if {lashers}",
+      "prefer crane if card is 7",
+    ])
+      == printed([
+        "1. Émile Roy (card 7) gets lasher",
+        "2. Marta Kowalski (card 31) gets crane",
+        "All jobs are filled.",
+      ])
+  })
+}
+
 test "a bad jobs file is refused with its name and line, and calls nobody" with scenarios {
   with_hall(() => {
     expect call(["need 1 crane if skills has crane", "need 2 general", "need 1 CRANE"])

@@ -40,11 +40,22 @@ fn Person.row(self) -> Text {
   "{@card},{class},{skills}, {@gang_cell()} \n"
 }
 
-// A line of the jobs file. A skip has no count.
-data Line { count: Int?, demands: List<Demand> }
+// A job is known by the position of its `need` among the lines.
+type Kind = need(count: Int) | skip | prefer(job: Int)
+
+data Line { kind: Kind, demands: List<Demand> }
+
+fn Line.places(self) -> Int {
+  if @kind is :need(count) { count } else { 0 }
+}
 
 fn Line.text(self, number: Int) -> Text {
-  start: Text = if @count is some(count) { "need {count} job{number}" } else { "skip" }
+  start: Text = match @kind {
+    :need(count) => "need {count} job{number}"
+    :skip => "skip"
+    :prefer(job) => "prefer JOB{job + 1}"
+  }
+
   if @demands.is_empty() { return "{start}\n" }
   "{start} if {@demands.map(demand => demand.words).join(" and ")}\n"
 }
@@ -77,16 +88,22 @@ fn Day.distance(self, person: Person) -> Int? {
 }
 
 fn Day.skipping_line(self, person: Person) -> Int? {
-  1 + (try @lines.find_where(line => line.count is none and person.meets(line.demands)))
+  1 + (try @lines.find_where(line => line.kind is :skip and person.meets(line.demands)))
 }
 
 fn Day.fitting(self, person: Person) -> List<Int> {
   if @skipping_line(person) is not none { return [] }
   List
     .filled_by(@lines.size, at => at)
-    .filter(
-      at => @lines[at].count is some(count) and count > 0 and person.meets(@lines[at].demands)
-    )
+    .filter(at => @lines[at].places() > 0 and person.meets(@lines[at].demands))
+}
+
+fn Day.asked_by(self, person: Person) -> List<Int> {
+  @lines.filter_map(line => if line.kind is :prefer(job) and person.meets(line.demands) {
+    some(job)
+  } else {
+    none
+  })
 }
 
 fn Day.next_start(self, working: [Person], waiting: [Person]) -> Text {
@@ -103,8 +120,8 @@ fn Day.next_start(self, working: [Person], waiting: [Person]) -> Text {
 fn Day.expected(self) -> Text {
   called = @people.sorted_by(p => (p.is_casual, not p.has_winch, @distance(p) else -1, p.card))
   fits = called.map(person => @fitting(person))
-  counts = @lines.map(line => line.count else 0)
-  plan = trial.hand_out(fits, counts)
+  counts = @lines.map(line => line.places())
+  plan = trial.hand_out(fits, called.map(person => @asked_by(person)), counts)
 
   var text = "", working = List<Person>(), waiting = List<Person>()
   for at, person in called {
@@ -131,7 +148,12 @@ fn Day.expected(self) -> Text {
   "{text}Next start: {@next_start(working, waiting)}\n"
 }
 
-fn random_day(edit rng: random.Rng) -> Day {
+fn random_line(edit rng: random.Rng, kind: Kind) -> Line {
+  size = if kind is :need(_) { rng.below(3) } else { 1 + rng.below(2) }
+  Line { kind, demands: List.filled_by(size, _ => Demand.all[rng.below(Demand.all.size)]) }
+}
+
+fn random_day(edit rng: random.Rng, has_requests: Bool) -> Day {
   var people = List.filled_by(rng.below(10), at => Person {
     card: at + 1,
     is_casual: rng.below(4) > 0,
@@ -140,21 +162,34 @@ fn random_day(edit rng: random.Rng) -> Day {
     gang: if rng.below(5) == 0 { none } else { rng.below(4) },
   })
 
-  counts: List<Int?> = List.filled_by(1 + rng.below(4), _ => some(rng.below(3)))
-  var lines = (counts + List<Int?>.filled(rng.below(3), none)).map(count => {
-    size = rng.below(if count is none { 2 } else { 3 }) + if count is none { 1 } else { 0 }
-    Line { count, demands: List.filled_by(size, _ => Demand.all[rng.below(Demand.all.size)]) }
-  })
-
+  var kinds = List.filled_by(1 + rng.below(4), _ => Kind.need(rng.below(3)))
+  kinds.grow_by(rng.below(3), :skip)
+  if has_requests { kinds.grow_by(1 + rng.below(6), :prefer(0)) }
   rng.shuffle(edit people)
-  rng.shuffle(edit lines)
+  rng.shuffle(edit kinds)
+
+  // Only now is it known where the jobs are.
+  needs = List.filled_by(kinds.size, at => at).filter(at => kinds[at] is :need(_))
+  for edit kind in kinds {
+    if kind is :prefer(_) { kind = :prefer(needs[rng.below(needs.size)]) }
+  }
+
+  lines = kinds.map(kind => random_line(edit rng, kind))
   Day { people, lines, start: rng.below(5), is_descending: rng.below(2) == 0 }
 }
 
 test "the whole call agrees with a plain model" (seed: u32) {
   var rng = random.new(Int(seed))
   for _ in 0..10 {
-    day = random_day(edit rng)
+    day = random_day(edit rng, has_requests: false)
+    expect day.printed() == day.expected()
+  }
+}
+
+test "so does a call in which workers ask for jobs" (seed: u32) {
+  var rng = random.new(Int(seed))
+  for _ in 0..20 {
+    day = random_day(edit rng, has_requests: true)
     expect day.printed() == day.expected()
   }
 }

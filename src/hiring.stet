@@ -89,6 +89,20 @@ fn fitting_jobs(sheet: Sheet, worker: Worker) -> List<Int> {
   fitting
 }
 
+// The jobs that a worker fits, in the order that they try them: those that they asked for, and then
+// the rest.
+fn jobs_to_try(sheet: Sheet, worker: Worker) -> List<Int> {
+  fitting = fitting_jobs(sheet, worker)
+  var asked = List<Int>()
+  for request in sheet.requests {
+    if meets_all(worker, request.conditions) and fitting.has(request.job) {
+      asked.push_unique(request.job)
+    }
+  }
+
+  asked + fitting.filter(job => not asked.has(job))
+}
+
 fn outcome_of(sheet: Sheet, worker: Worker, fitting: [Int], given: Int?) -> Outcome {
   proved require every job: Int { fitting.has(job) == fits_job(sheet, worker, job) }
   proved require if given is some(job) { fitting.has(job) }
@@ -144,7 +158,7 @@ pub fn fill(hall: Roster, sheet: Sheet) -> List<Turn> {
   }
 
   called = calls.line_up(hall.compiled, hall.workers)
-  fits = called.map(call => fitting_jobs(sheet, hall.workers[call.row]))
+  fits = called.map(call => jobs_to_try(sheet, hall.workers[call.row]))
   counts = sheet.jobs.map(job => Int(job.count))
   plan = matching.assign(fits, counts)
 

@@ -1,6 +1,6 @@
 // Matches workers to jobs. Here a worker is just a turn in the order of calls, and a job is a
-// position in the jobs file. `fits` lists each worker's jobs, earliest first, and `counts` has each
-// job's places. A plan has each worker's job, if they have one.
+// position in the jobs file. `fits` lists each worker's jobs, in the order that they try them, and
+// `counts` has each job's places. A plan has each worker's job, if they have one.
 
 part proofs/matching
 
@@ -15,9 +15,7 @@ pub spec fn is_valid(plan: [Int?], fits: [List<Int>], counts: [Int]) -> Bool {
 
 pub spec fn is_well_formed(fits: [List<Int>], counts: [Int]) -> Bool {
   (every count in counts { count >= 0 }) and every jobs in fits {
-    every at in 0..jobs.size {
-      0 <= jobs[at] < counts.size and every before in 0..at { jobs[before] < jobs[at] }
-    }
+    every job in jobs { 0 <= job < counts.size }
   }
 }
 
@@ -210,7 +208,7 @@ fn Board.make_room(edit self, job: Int) {
   }
 }
 
-// Gives a worker the earliest job that they fit and that room can be made in, if there's one.
+// Gives a worker the first job on their list that room can be made in, if there's one.
 fn Board.seat(edit self, turn: Int) {
   proved require @settled <= turn < @plan.size and @plan[turn] is none
   claim @follows(old self) and stay_blocked(old @is_blocked, @is_blocked)
@@ -234,8 +232,8 @@ fn Board.seat(edit self, turn: Int) {
   }
 }
 
-// Gives the next worker, if they were taken, their job for good: the earliest that leaves places
-// for the rest.
+// Gives the next worker, if they were taken, their job for good: the first on their list that
+// leaves places for the rest.
 fn Board.settle_next(edit self) {
   proved require @settled < @plan.size
   claim @fits == old @fits and @counts == old @counts and @settled == old @settled + 1

@@ -14,6 +14,11 @@ test "the earlier worker gets the earlier job, unless that would leave someone o
   expect assign([[0, 1, 2], [0, 1, 2], [0]], [1, 1, 1]) == [some(1), some(2), some(0)]
 }
 
+test "a worker's jobs are tried in the order of their list" {
+  expect assign([[1, 0], [1, 0]], [1, 1]) == [some(1), some(0)]
+  expect assign([[2, 1, 0], [2], [1, 0]], [1, 1, 1]) == [some(1), some(2), some(0)]
+}
+
 test "there may be no workers, or no places" {
   expect assign([], [3]).is_empty()
   expect assign([[0]], [0]) == [none]
@@ -38,7 +43,7 @@ fn check_against_trial(fits: [List<Int>], counts: [Int]) {
   }
 
   expect taken == trial.who_works(fits, counts)
-  expect plan == trial.hand_out(fits, counts)
+  expect plan == trial.hand_out(fits, asked: fits, counts: counts)
   expect taken.size == trial.most_places_filled(fits, counts)
 }
 
@@ -55,7 +60,10 @@ test "larger halls agree with trying every way" (seed: u32) {
   for _ in 0..10 {
     counts = List.filled_by(2 + rng.below(5), _ => rng.below(3))
     jobs = List.filled_by(counts.size, job => job)
-    fits = List.filled_by(rng.below(10), _ => jobs.filter(_ => rng.below(5) < 2))
+    var fits = List.filled_by(rng.below(10), _ => jobs.filter(_ => rng.below(5) < 2))
+    check_against_trial(fits, counts)
+
+    for edit listed in fits { rng.shuffle(edit listed) }
     check_against_trial(fits, counts)
   }
 }

@@ -21,7 +21,8 @@ pub fn who_works(fits: [List<Int>], counts: [Int]) -> List<Int> {
   taken
 }
 
-pub fn hand_out(fits: [List<Int>], counts: [Int]) -> List<Int?> {
+// `asked` has the jobs that each worker asked for, in order, whether or not they fit them.
+pub fn hand_out(fits: [List<Int>], asked: [List<Int>], counts: [Int]) -> List<Int?> {
   taken = who_works(fits, counts)
   var plan = List<Int?>.filled(fits.size, none), places = copy counts
   for at, turn in taken {
@@ -30,8 +31,9 @@ pub fn hand_out(fits: [List<Int>], counts: [Int]) -> List<Int?> {
     })
 
     earliest = usable.min() else panic("all who were taken can work")
-    plan[turn] = earliest
-    places[earliest] -= 1
+    given = asked[turn].first_where(job => usable.has(job)) else earliest
+    plan[turn] = given
+    places[given] -= 1
   }
 
   plan
