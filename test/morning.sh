@@ -46,3 +46,19 @@ check_morning 'first = crew < 99 ? crew : 0; last = crew < 99 ? crew + 1 : 0' '(
 
 # The earlier a worker is, the more they fit, so each has to leave the early jobs to others.
 check_morning 'first = 0; last = crew < 100 ? 99 - crew : 0' '99 - crew'
+
+# From here on there are 300 requests too. Everyone asks for every job, from the last to the first.
+awk 'BEGIN {
+  for (line = 0; line < 300; line++) {
+    print "prefer job" 99 - int(line / 3), "if card >= 0 and card is not", line % 3
+  }
+}' >> jobs
+
+# Everyone fits everything, so the jobs fill from the last.
+check_morning 'first = 0; last = 99' '99 - crew'
+
+# The earlier a worker is, the more they fit, so each has to leave what they asked for to others.
+check_morning 'first = crew < 100 ? crew : 99; last = 99' 'crew'
+
+# Each crew fits the jobs up to its own and one more, which is the one that it gets.
+check_morning 'first = 0; last = crew < 99 ? crew + 1 : 99' '(crew + 1) % 100'
