@@ -1,7 +1,7 @@
 // Goes down the order of calls, and says what becomes of each worker.
 import ./calls
 import ./jobs { Sheet }
-import ./matching { filled, keeps_jobs, keeps_workers }
+import ./matching { filled, keeps_jobs, keeps_workers, rank }
 import ./order { Condition, Worker, holds }
 import ./roster { Roster }
 
@@ -25,6 +25,21 @@ spec fn is_skipped(sheet: Sheet, worker: Worker) -> Bool {
 spec fn fits_job(sheet: Sheet, worker: Worker, at: Int) -> Bool {
   job = sheet.jobs.get(at) else return false
   not is_skipped(sheet, worker) and job.count > 0 and all_hold(job.conditions, worker)
+}
+
+// The worker asks for this job in one of the first few `prefer` lines.
+spec fn asks_for(sheet: Sheet, worker: Worker, job: Int, lines: Int) -> Bool {
+  lines <= sheet.requests.size and any at in 0..lines {
+    sheet.requests[at].job == job and all_hold(sheet.requests[at].conditions, worker)
+  }
+}
+
+// A worker who could have `other` is rightly given this job instead. If they asked for the other,
+// they asked for this one no later. If they didn't ask for this one, it's no later in the file.
+spec fn is_no_worse(sheet: Sheet, worker: Worker, job: Int, other: Int) -> Bool {
+  (every lines in 0..sheet.requests.size + 1 {
+    if asks_for(sheet, worker, other, lines) { asks_for(sheet, worker, job, lines) }
+  }) and (asks_for(sheet, worker, job, sheet.requests.size) or job <= other)
 }
 
 // A worker who has no job is given the true reason.
@@ -92,9 +107,22 @@ fn fitting_jobs(sheet: Sheet, worker: Worker) -> List<Int> {
 // The jobs that a worker fits, in the order that they try them: those that they asked for, and then
 // the rest.
 fn jobs_to_try(sheet: Sheet, worker: Worker) -> List<Int> {
+  claim every job: Int { result.has(job) == fits_job(sheet, worker, job) }
+  claim every at in 0..result.size {
+    every before in 0..at + 1 { is_no_worse(sheet, worker, result[before], result[at]) }
+  }
+
   fitting = fitting_jobs(sheet, worker)
   var asked = List<Int>()
-  for request in sheet.requests {
+  for at, request in sheet.requests {
+    invariant every job: Int {
+      asked.has(job) == (fitting.has(job) and asks_for(sheet, worker, job, at))
+    }
+
+    invariant every j in 0..asked.size {
+      every i in 0..j + 1 { is_no_worse(sheet, worker, asked[i], asked[j]) }
+    }
+
     if meets_all(worker, request.conditions) and fitting.has(request.job) {
       asked.push_unique(request.job)
     }
@@ -146,13 +174,43 @@ pub fn fill(hall: Roster, sheet: Sheet) -> List<Turn> {
     }
   }
 
-  // Nobody could have an earlier job, while those ahead keep theirs and the rest still work.
+  // Nobody could have a job that they'd try sooner, while those ahead keep theirs and the rest
+  // still work.
   claim every other: List<Int?> {
     every at in 0..result.size {
       if is_allowed(other, hall, sheet, result)
           and keeps_workers(other, chosen, result.size)
           and keeps_jobs(other, chosen, at) {
+        if chosen[at] is some(given) {
+          other[at] is some(job) and is_no_worse(sheet, hall.workers[result[at].row], given, job)
+        }
+      }
+    }
+  }
+
+  // Someone who asked for nothing couldn't have a job that's earlier in the file. With no `prefer`
+  // line that's everyone, and the claims then allow only one plan.
+  claim every other: List<Int?> {
+    every at in 0..result.size {
+      if is_allowed(other, hall, sheet, result)
+          and keeps_workers(other, chosen, result.size)
+          and keeps_jobs(other, chosen, at)
+          and every request in sheet.requests {
+            not all_hold(request.conditions, hall.workers[result[at].row])
+          } {
         if chosen[at] is some(given) { other[at] is some(job) and given <= job }
+      }
+    }
+  }
+
+  // Nobody sees someone later in a job that they'd try sooner, if the two could just swap.
+  claim every later in 0..result.size {
+    every at in 0..later {
+      if chosen[at] is some(own)
+          and chosen[later] is some(theirs)
+          and fits_job(sheet, hall.workers[result[at].row], theirs)
+          and fits_job(sheet, hall.workers[result[later].row], own) {
+        is_no_worse(sheet, hall.workers[result[at].row], own, theirs)
       }
     }
   }

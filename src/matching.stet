@@ -42,16 +42,33 @@ spec fn must_wait(turn: Int, plan: [Int?], fits: [List<Int>], counts: [Int]) -> 
   }
 }
 
-// This worker can't have an earlier job, unless someone ahead of them changes jobs or someone loses
-// theirs.
+// Where a job first comes on a worker's list.
+pub spec fn rank(jobs: [Int], job: Int) -> Int { jobs.find(job) else jobs.size }
+
+// This worker can't have a job that's earlier on their list, unless someone ahead of them changes
+// jobs or someone loses theirs.
 spec fn has_earliest(turn: Int, plan: [Int?], fits: [List<Int>], counts: [Int]) -> Bool {
   0 <= turn < plan.size and every other: List<Int?> {
     if is_valid(other, fits, counts)
         and keeps_workers(other, plan, plan.size)
         and keeps_jobs(other, plan, turn) {
-      if plan[turn] is some(given) { other[turn] is some(job) and given <= job }
+      if plan[turn] is some(given) {
+        other[turn] is some(job) and rank(fits[turn], given) <= rank(fits[turn], job)
+      }
     }
   }
+}
+
+// If these two fit each other's jobs, the one who's called first has the one that they'd try first.
+spec fn needs_no_swap(turn: Int, later: Int, plan: [Int?], fits: [List<Int>]) -> Bool {
+  0 <= turn < later < plan.size
+    and plan.size == fits.size
+    and if plan[turn] is some(own)
+        and plan[later] is some(theirs)
+        and fits[turn].has(theirs)
+        and fits[later].has(own) {
+          rank(fits[turn], own) <= rank(fits[turn], theirs)
+        }
 }
 
 // A plan that's being worked on.
@@ -215,7 +232,8 @@ fn Board.seat(edit self, turn: Int) {
   claim same_workers(@plan.with_item_at(turn, none), old @plan)
   claim if @plan[turn] is some(given) { not @is_blocked[given] }
   claim every job in @fits[turn] {
-    @is_blocked[job] or (@plan[turn] is some(given) and given <= job)
+    @is_blocked[job]
+      or (@plan[turn] is some(given) and rank(@fits[turn], given) <= rank(@fits[turn], job))
   }
 
   for tried, job in @fits[turn] {
@@ -296,6 +314,11 @@ pub fn assign(fits: [List<Int>], counts: [Int]) -> List<Int?> {
   }
 
   claim every turn in 0..fits.size { has_earliest(turn, result, fits, counts) }
+  claim every later in 0..fits.size {
+    every turn in 0..later { needs_no_swap(turn, later, result, fits) }
+  } by {
+    no_swap_helps(result, fits, counts, turn, later)
+  }
 
   var board = take_workers(fits, counts)
   spec taken = board.plan

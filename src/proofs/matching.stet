@@ -124,7 +124,10 @@ proof fn earlier_jobs_are_out(board: Board, turn: Int) {
   require turn == board.settled, turn < board.plan.size
   require board.plan[turn] is some(given)
     and not board.is_blocked[given]
-    and every job in board.fits[turn] { board.is_blocked[job] or given <= job }
+    and every job in board.fits[turn] {
+      board.is_blocked[job] or rank(board.fits[turn], given) <= rank(board.fits[turn], job)
+    }
+
   claim has_earliest(turn, board.plan, board.fits, board.counts)
 
   prove every other: List<Int?> {
@@ -162,4 +165,21 @@ proof fn no_plan_fills_more(board: Board, other: [Int?]) {
 
   no_plan_crowds_more(board, other, board.counts.size)
   fills_no_more_elsewhere(board.plan, other, board.is_blocked)
+}
+
+// Two workers who swap jobs leave every count as it was, so that's one of the plans that
+// `has_earliest` compares with.
+proof fn no_swap_helps(plan: [Int?], fits: [List<Int>], counts: [Int], turn: Int, later: Int) {
+  require is_valid(plan, fits, counts), 0 <= turn < later < plan.size
+  require has_earliest(turn, plan, fits, counts)
+  claim needs_no_swap(turn, later, plan, fits)
+
+  if plan[turn] is some(own)
+      and plan[later] is some(theirs)
+      and fits[turn].has(theirs)
+      and fits[later].has(own) {
+    swapped = plan.with_item_at(turn, plan[later]).with_item_at(later, plan[turn])
+    prove is_valid(swapped, fits, counts)
+    prove keeps_workers(swapped, plan, plan.size) and keeps_jobs(swapped, plan, turn)
+  }
 }
