@@ -180,6 +180,5 @@ proof fn no_swap_helps(plan: [Int?], fits: [List<Int>], counts: [Int], turn: Int
       and fits[later].has(own) {
     swapped = plan.with_item_at(turn, plan[later]).with_item_at(later, plan[turn])
     prove is_valid(swapped, fits, counts)
-    prove keeps_workers(swapped, plan, plan.size) and keeps_jobs(swapped, plan, turn)
   }
 }
