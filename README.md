@@ -77,17 +77,22 @@ A jobs file has lines like these, in any order, and at least one `need`.
     need 2 crane if skills has crane and class is A
     need 10 "Pier 4 general"
     skip if card is 12 or 44
+    prefer crane if card is 7 or 31
 
 `need` gives a count of places, from 0 to 1000000, a job's name and any conditions. A name can't
 have a control character, or repeat another in either case. `skip if` leaves out everyone who meets
-all of its conditions. Conditions, quotes and comments are as in a rules file, and use its fields,
-but no rule has to settle them.
+all of its conditions. `prefer` has everyone who meets all of its conditions ask for a job. It needs
+at least one condition, and the name of a `need` above or below it, in either case. Conditions,
+quotes and comments are as in a rules file, and use its fields, but no rule has to settle them.
 
 - **Who works.** A worker who isn't skipped *fits* a job if they meet its conditions and its count
   is above 0. Going down the order of calls, a worker is taken if they and everyone already taken
   can all have places that they fit. Whoever fits a job but gets none *waits*.
-- **Which job.** Then each in turn gets the earliest job in the file that they fit, that has a place
-  left, and that still leaves places for the rest who were taken.
+- **Which job.** A worker *can have* a job if they fit it, it has a place left at their turn, and
+  taking that still leaves places for the rest who were taken. Each in turn gets the first job that
+  they asked for and can have, in the order of the `prefer` lines. If there's none, they get the
+  earliest in the file that they can have, even one that somebody later asked for. So asking never
+  changes who works.
 - **The output** has each turn, down to the last worker who gets a job, and then the jobs that have
   places left. The exit code is 0 even if some do.
 - **Tomorrow's start** is the last line, if a rule is `rotating from --start`. If several are, it
@@ -96,7 +101,8 @@ but no rule has to settle them.
   tie, has the earlier turn. If nobody in the rotation gets a job, or none of them waits, it's
   today's start again. Nothing is saved, so give it as `--start` tomorrow.
 
-20,000 workers, 100 jobs and 3,000 places take about a second.
+20,000 workers, 100 jobs and 3,000 places take about a second, or up to three with 500 `prefer`
+lines.
 
 ## What's proved
 
@@ -135,7 +141,11 @@ claims are on `fill` in [src/hiring.stet](src/hiring.stet), and in
   work while skipped, and no job gets more than its count.
 - No other way of handing out the jobs fills more places.
 - Nobody waits who could work by moving others between jobs, or by replacing someone later.
-- Nobody who works could have an earlier job, while those ahead keep theirs and the rest still work.
+- A worker who can have a job that they asked for gets it, or one that they asked for in an earlier
+  line. So they never lose it to someone later.
+- Any other worker who's taken gets the earliest job in the file that they can have. With no
+  `prefer` line, that's everyone who's taken.
+- Nobody sees someone later in a job that they'd have tried first, if the two could just swap.
 - A worker with no job has the true reason: the first `skip` that they meet, that they fit no job,
   or that they wait.
 - Given the rotating rule, the right worker is picked for the next start, and nobody is picked just
@@ -146,9 +156,9 @@ claims are on `fill` in [src/hiring.stet](src/hiring.stet), and in
 - **Turning the words of a rules file into rules,** such as that `not` or `descending` is noticed.
   [src/model.tests](src/model.tests) compares what's printed with a plain model, for each kind of
   rule and condition on each kind of field, and for generated lists of rules.
-- **Reading a jobs file, and printing the call:** the names, where the list stops, the unfilled
-  counts and the next start. [src/day_model.tests](src/day_model.tests) compares the whole output
-  with a plain model, which tries every way of handing out the jobs.
+- **Reading a jobs file, and printing the call:** the names, which job a `prefer` line names, where
+  the list stops, the unfilled counts and the next start. [src/day_model.tests](src/day_model.tests)
+  compares the whole output with a plain model, which tries every way of handing out the jobs.
 - **What counts as the same:** a text's plain form, and whether a heading or a choice matches in
   another case. The proofs take those as given.
 - **That a valid roster is accepted,** and that a `when` is taken as settled wherever this page says
