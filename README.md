@@ -119,10 +119,11 @@ with no mention of keys.
   two who were named, and the one whom it favors has the lower key.
 
 **Values.**
-- A number that's accepted has exactly the value that was written. One that's digits, with at most
-  a sign and a point, is refused only if it would need more decimals or more than 18 digits.
-- A date is accepted just if it's a real day written as YYYY-MM-DD, and an earlier day ranks lower.
-- A choice is accepted just if it's listed, and ranks where it's listed.
+- A number that's accepted has exactly the value that was written. Digits, with at most a sign and a
+  point, are refused only if they need more decimals than the field has, or more than 18 digits.
+- Every real day written as YYYY-MM-DD is accepted as a date, and nothing else is. An earlier day
+  ranks lower.
+- Every listed choice is accepted, and no other is. Choices rank as they're listed.
 
 **A roster that's accepted.**
 - Each of the file's rows below the header, unless it's blank, becomes one worker. Rows are counted
@@ -141,29 +142,35 @@ claims are on `fill` in [src/hiring.stet](src/hiring.stet), and in
   work while skipped, and no job gets more than its count.
 - No other way of handing out the jobs fills more places.
 - Nobody waits who could work by moving others between jobs, or by replacing someone later.
-- A worker who can have a job that they asked for gets it, or one that they asked for in an earlier
-  line. So they never lose it to someone later.
+- A worker who *can have* a job that they asked for, as [Jobs](#jobs) defines it, gets that job or
+  one that they asked for in an earlier line. Fitting it isn't enough: the job can still go to
+  someone later, to leave places for the rest who were taken.
 - Any other worker who's taken gets the earliest job in the file that they can have. With no
   `prefer` line, that's everyone who's taken.
-- Nobody sees someone later in a job that they'd have tried first, if the two could just swap.
+- If two workers fit each other's jobs, a swap wouldn't give the earlier one a job that they try
+  sooner.
 - A worker with no job has the true reason: the first `skip` that they meet, that they fit no job,
   or that they wait.
-- Given the rotating rule, the right worker is picked for the next start, and nobody is picked just
-  when the start should stay. Finding that rule and that worker's cell is only tested.
+- Tomorrow's start comes from the waiting worker who's first in the rotation, unless nobody in it
+  works or nobody in it waits, when it stays. Finding the rotating rule and that worker's cell is
+  only tested. This doesn't promise everyone work in turn: the start doesn't move on while the
+  worker who holds it keeps waiting.
 
 ## What's only tested
 
 - **Turning the words of a rules file into rules,** such as that `not` or `descending` is noticed.
   [src/model.tests](src/model.tests) compares what's printed with a plain model, for each kind of
   rule and condition on each kind of field, and for generated lists of rules.
-- **Reading a jobs file, and printing the call:** the names, which job a `prefer` line names, where
-  the list stops, the unfilled counts and the next start. [src/day_model.tests](src/day_model.tests)
-  compares the whole output with a plain model, which tries every way of handing out the jobs.
+- **Reading a jobs file:** its counts, names and conditions, and which job a `prefer` line names.
+- **Printing the call:** the names, where the list stops, the unfilled counts and the next start.
+  [src/day_model.tests](src/day_model.tests) compares the whole output with a plain model, which
+  tries every way of handing out the jobs.
 - **What counts as the same:** a text's plain form, and whether a heading or a choice matches in
   another case. The proofs take those as given.
 - **That a valid roster is accepted,** and that a `when` is taken as settled wherever this page says
   that it is.
-- **That stray quotes don't hide a worker,** by joining two lines of the roster into one row.
+- **That stray quotes don't hide a worker,** by joining two lines of the roster into one row. They
+  still can if one of those lines is also short of a comma.
 - **That the printed recipe gives the printed keys.** A [clerk](src/clerk.tests) builds them from
   just the recipe and the cells, and follows its words on texts for every Unicode character.
 - **The rest of the output:** the table's layout, the words of `why` and of refusals, the command
