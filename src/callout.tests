@@ -425,3 +425,16 @@ test "other failures are as for the keyed roster" with scenarios {
       == refused("roster:11: card must be unique, but 12 is on line 3 too")
   })
 }
+
+test "a # in a job's name doesn't take its conditions" with scenarios {
+  with_hall(() => {
+    write_file("rules", "field card: unique number\nfield skills: any of crane, lasher\nby card\n")
+    write_file("roster", "card,skills\n1,\n2,crane\n")
+    expect call(["# Day shift", "need 1 crane #2 if skills has crane"]) == refused(
+      "today.jobs:2: `#` touches what follows it. "
+        + "Put a space after it for a comment, or quotes around a name or a value with `#` in it"
+    )
+    expect call([`need 1 "crane #2" if skills has crane`])
+      == printed(["1. card 1 fits no job", "2. card 2 gets crane #2", "All jobs are filled."])
+  })
+}
