@@ -116,3 +116,18 @@ test "a file with no need is refused" {
   expect complaint(each("", "# need 1 crane\n", "skip if card is 7"))
     == (none, "there's no job to fill. Add a line such as `need 2 crane`")
 }
+
+test "wherever a numbered name is typed in a line, it keeps its conditions or is refused" {
+  start = each("need 1 lasher if", `need 1 "Pier 4" if`, "skip if", "prefer gate if")
+  var line: Text = "{start} skills has crane and hours < 40"
+  line.insert(each(1..=line.size), each("#2", " #2", " #B ", " ## "))
+  sheet = sheet_of("need 1 gate\n{line}") catch problem {
+    expect problem.line == 2
+    return
+  }
+
+  kept = sheet.jobs.flat_map(job => job.conditions)
+    + sheet.skips.flat_map(skip => skip.conditions)
+    + sheet.requests.flat_map(request => request.conditions)
+  expect (line, kept) == (line, [has_crane, under_forty])
+}

@@ -22,3 +22,20 @@ test "spaces at the ends of a quoted text are dropped, as they are from a cell" 
   var line = Tokens("\"\u{a0}casual \u{a0}\"")
   expect line.next_text("a choice") == "casual"
 }
+
+test "a # begins a comment only at the start of a line, or before a space or the line's end" {
+  before = each("", " ", "\t\u{a0}", "need 1 crane ", "by card\t", `need 1 "crane"`, "A,", "x <")
+  tokens = Tokens(before).remaining
+  expect Tokens("{before}#").remaining == tokens
+  for code in 0..0x3100 {
+    next = Char.of(u32(code)) else continue
+    if is_line_break(next) { continue }
+
+    line = "{before}#{next} if skills has crane"
+    if before.is_blank() or next.is_space() {
+      expect Tokens(line).remaining == tokens
+    } else {
+      expect Tokens(line) fails Mistake { .. }
+    }
+  }
+}
