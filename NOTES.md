@@ -49,6 +49,8 @@
   blank rows, are ignored.
 - In a rules file or a jobs file, lines end with LF or CR LF, and any other line break inside one is
   refused. So is a `#` that touches the word before it, since it might or might not begin a comment.
+- A line that has only spaces before its `#` is a comment, whatever follows. After a `#`, a tab or any
+  other Unicode space counts as a space.
 - The recipe has to be able to print the rules. So a control character or a direction mark is
   refused in a field's name, in a choice, and in a rule's text once that's normalized.
 - One bad row refuses the whole roster, and only the first mistake is reported.

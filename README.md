@@ -61,6 +61,10 @@ Conditions are `class is A or B`, `class is not casual`, `hours is missing`, `sk
 name or a value that has spaces or signs in it, and around a value that's spelled `missing`, `not`
 or `--start`.
 
+A line that begins with `#` is a comment. After anything else on its line, a comment needs a space or
+the line's end after its `#`. So `crane #2` is refused, and that name is written `"crane #2"`.
+**Careful: `crane # 2` begins a comment,** which takes the rest of the line, and any conditions in it.
+
 Rules are refused unless:
 - **The last one is `by` a unique field,** with no `when`. Otherwise two workers could be left tied.
 - **An earlier rule settles each `when` condition.** `when skills has crane: by name` doesn't say

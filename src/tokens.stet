@@ -63,9 +63,19 @@ pub fn Tokens.new(line: Str) -> Tokens {
   var scanner = scan.new(line), remaining = Deque<Token>()
   loop {
     _ = scanner.eat_chars_while(char => char.is_space())
-    if scanner.is_at_end() or scanner.eat("#") { return Tokens { remaining } }
+    if scanner.is_at_end() or scanner.eat("#") { break }
     remaining.push_back(scan_token(edit scanner))
   }
+
+  // In `crane #2 if ...`, the `#` may be part of a name, and a comment would take the conditions.
+  if remaining.size > 0 and scanner.peek() is some(next) and not next.is_space() {
+    fail Mistake {
+      message: "`#` touches what follows it. "
+        + "Put a space after it for a comment, or quotes around a name or a value with `#` in it",
+    }
+  }
+
+  Tokens { remaining }
 }
 
 pub fn Tokens.is_at_end(self) -> Bool { @remaining.size == 0 }
