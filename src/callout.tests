@@ -438,3 +438,39 @@ test "a # in a job's name doesn't take its conditions" with scenarios {
       == printed(["1. card 1 fits no job", "2. card 2 gets crane #2", "All jobs are filled."])
   })
 }
+
+test "a gang that's larger than the day's work doesn't keep the start" with scenarios {
+  with_hall(() => {
+    fields = "field card: unique number\nfield gang: number\nfield skills: any of crane, lasher"
+    write_file("rules", "{fields}\nby gang rotating from --start\nby card")
+    write_file("roster", "card,gang,skills\n1,1,\n2,1,\n3,1,\n4,2,\n5,2,\n")
+    expect call(["need 2 general"], "--start 1") == printed([
+      "1. card 1 gets general",
+      "2. card 2 gets general",
+      "All jobs are filled.",
+      "Next start: 2",
+    ])
+
+    // It keeps it if nobody else waits.
+    expect last_line(["need 2 general", "skip if gang is 2"], "0") == "Next start: 1"
+
+    // Here gang 4 is the first to work, and gang 1 is next, though it partly worked.
+    write_file("roster", "card,gang,skills\n1,01,lasher\n2,1,\n3,2,\n4,3,\n5,4,\n6,04,\n")
+    expect call(
+      ["need 1 general", "need 1 lasher if skills has lasher", "skip if gang is 3"],
+      "--start 3",
+    )
+      == printed([
+        "1. card 4 is skipped by line 3",
+        "2. card 5 gets general",
+        "3. card 6 waits",
+        "4. card 1 gets lasher",
+        "All jobs are filled.",
+        "Next start: 1",
+      ])
+
+    // Gang 1 waits ahead of all who work, and so holds the start.
+    write_file("rules", "{fields}\nfirst if gang is 4\nby gang rotating from --start\nby card")
+    expect last_line(["need 1 general"], "1") == "Next start: 01"
+  })
+}
