@@ -107,9 +107,12 @@ fn Day.asked_by(self, person: Person) -> List<Int> {
 }
 
 fn Day.next_start(self, working: [Person], waiting: [Person]) -> Text {
-  if not working.any(person => @distance(person) is not none) { return "{@start}" }
+  first_to_work = working.filter_map(person => @distance(person)).min() else return "{@start}"
+  in_rotation = waiting.filter(person => @distance(person) is not none)
+  others = in_rotation.filter(person => @distance(person) != first_to_work)
+  in_line = if others.is_empty() { in_rotation } else { others }
   for steps in 0..10 {
-    if waiting.first_where(person => @distance(person) == steps) is some(next) {
+    if in_line.first_where(person => @distance(person) == steps) is some(next) {
       return next.gang_cell()
     }
   }

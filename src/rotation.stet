@@ -6,6 +6,7 @@ import ./keys
 import ./order { Rule, Worker, applies, prefers }
 import ./parse { Rulebook }
 import ./roster { Roster }
+import ./values { Value }
 
 // The first rule that's `rotating from --start`, its field, and that start as it was given.
 pub data Rotation { rule: Rule, field: Field, start: Text }
@@ -19,6 +20,26 @@ pub fn of(book: Rulebook, start: Text?) -> Rotation? {
 spec fn Rotation.has(self, workers: [Worker], turn: Turn) -> Bool {
   worker = workers.get(turn.row) else return false
   applies(@rule, worker) and worker.value(@field) is not none
+}
+
+spec fn Rotation.value_in(self, workers: [Worker], turn: Turn) -> Value? {
+  (try workers.get(turn.row)).value(@field)
+}
+
+// This turn gets a job in the rotation, and by the rule alone, no other that does comes before it.
+spec fn Rotation.is_first_to_work(self, workers: [Worker], turns: [Turn], turn: Turn) -> Bool {
+  turn.outcome is :gets(_) and @has(workers, turn) and every other in turns {
+    if other.outcome is :gets(_) and @has(workers, other) {
+      not prefers(@rule, workers[other.row], workers[turn.row])
+    }
+  }
+}
+
+// Someone in the rotation waits, whose value isn't this one.
+spec fn Rotation.another_waits(self, workers: [Worker], turns: [Turn], value: Value?) -> Bool {
+  any turn in turns {
+    turn.outcome is :waits and @has(workers, turn) and @value_in(workers, turn) != value
+  }
 }
 
 // Of those in the rotation who wait, before `end`, this one is first by the rule, and then by turn.
@@ -44,6 +65,14 @@ fn Rotation.next_in_line(self, workers: [Worker], turns: [Turn]) -> Int? {
   spec someone_waits = any turn in turns { turn.outcome is :waits and @has(workers, turn) }
   claim (result is not none) == (someone_works and someone_waits)
   claim if result is some(at) { @is_next(workers, turns, turns.size, at) }
+
+  // Tomorrow never starts at the first value that got work, while someone with another waits.
+  claim every turn in turns {
+    if @is_first_to_work(workers, turns, turn)
+        and @another_waits(workers, turns, @value_in(workers, turn)) {
+      result is some(at) and @value_in(workers, turns[at]) != @value_in(workers, turn)
+    }
+  }
 
   if not turns.any(turn => turn.outcome is :gets(_) and @includes(workers[turn.row])) {
     return none
