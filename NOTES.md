@@ -1,10 +1,7 @@
 # Notes
 
 ## Open questions
-- **Can a worker have the job that they asked for, if someone who'd otherwise work would then wait?**
-  The ticket doesn't say what "can have" means. Say that Ada asks for the one crane, and Lin, who's
-  later, fits nothing else. Giving it to Ada would break rule 8 or 9, so it's taken that she can't
-  have it. Lin gets the crane, and Ada another job. So asking never changes who works.
+None.
 
 ## Rules that must always hold
 1. Sorting the keys as plain text calls the workers in exactly the order that the rules define,
@@ -24,7 +21,10 @@
 10. A worker who can have a job that they asked for never loses it to someone later in the order.
     They can have it if they fit it, those ahead have left a place in it, and taking that leaves
     places for the rest who were taken.
-11. A jobs file with no `prefer` line gives the same call as it did before there were such lines.
+11. Asking never changes who works. With no `prefer` line, each worker who's taken gets the earliest
+    job in the file that they can have.
+12. Tomorrow never starts at the rotation's first value that got work, while someone in it with
+    another value waits.
 
 ## Other rules that a user would notice
 - The unique field has to be the very last rule, with no `when`. Rules that have one only earlier,
@@ -61,7 +61,8 @@
   places at once. Then each in turn gets the first job that they asked for and can have, or else the
   earliest in the file that they can have.
 - The next start is the value of whoever comes first, by the first `--start` rule alone, among those
-  in its rotation who wait. It stays as it was if none of them waits, or none of them gets a job.
+  in its rotation who wait. Those with its first value that got work are passed over, unless nobody
+  else in it waits. It stays as it was if none of them waits, or none of them gets a job.
 - The next start is printed as it's written, except that a line break is printed as a space, which
   reads as the same value, and any other control character but a tab as U+FFFD.
 - A job's count is digits alone, so `+2`, `2.0` and `1,000` are refused. A direction mark in a job's

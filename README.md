@@ -102,8 +102,10 @@ quotes and comments are as in a rules file, and use its fields, but no rule has 
 - **Tomorrow's start** is the last line, if a rule is `rotating from --start`. If several are, it
   goes by the first. The rotation is everyone who meets that rule's `when` and has a value in its
   field. Of those who wait, the start is the cell of whoever comes first by that rule alone, or in a
-  tie, has the earlier turn. If nobody in the rotation gets a job, or none of them waits, it's
-  today's start again. Nothing is saved, so give it as `--start` tomorrow.
+  tie, has the earlier turn. But those who wait with the rotation's first value that got work are
+  passed over, unless nobody else in it waits, so that a large gang doesn't keep the start. If nobody
+  in the rotation gets a job, or none of them waits, it's today's start again. Nothing is saved, so
+  give it as `--start` tomorrow.
 
 20,000 workers, 100 jobs and 3,000 places take about a second, or up to three with 500 `prefer`
 lines.
@@ -155,10 +157,12 @@ claims are on `fill` in [src/hiring.stet](src/hiring.stet), and in
   sooner.
 - A worker with no job has the true reason: the first `skip` that they meet, that they fit no job,
   or that they wait.
-- Tomorrow's start comes from the waiting worker who's first in the rotation, unless nobody in it
-  works or nobody in it waits, when it stays. Finding the rotating rule and that worker's cell is
-  only tested. This doesn't promise everyone work in turn: the start doesn't move on while the
-  worker who holds it keeps waiting.
+- Tomorrow's start comes from the waiting worker whom [Jobs](#jobs) describes, unless nobody in the
+  rotation works or nobody in it waits, when it stays. That worker never has the rotation's first
+  value that got work, while someone in it with another value waits. Finding the rotating rule and
+  that worker's cell is only tested. This doesn't promise everyone work in turn: the start doesn't
+  move on while a worker who's ahead of all who work keeps waiting, and the order within a gang
+  doesn't rotate.
 
 ## What's only tested
 
