@@ -8,6 +8,9 @@ const rules = """
 
 const headings = "card,name,hours,skills\n"
 
+const runs_on =
+  "a quote runs on into what looks like another row. Remove the quote or the line break"
+
 fn roster_of(text: Str) -> Roster {
   book = parse.rulebook(rules)
   read(text, recipe.compile(book.fields, book.rules) catch _ { panic("those rules are valid") })
@@ -63,7 +66,7 @@ test "each field needs exactly one column" {
 
 test "ditto marks don't hide the worker between them" {
   expect complaint("card,name,hours,skills,gang\n6,Lu,,,night\n7,Li,,,\"\n8,Lin,,,\"\n")
-    == (3, "a quote runs on into what looks like another row. Remove the quote or the line break")
+    == (3, runs_on)
 }
 
 table Note | cell: Str {
@@ -108,4 +111,11 @@ test "a blank row of any width, anywhere, changes nobody" {
 test "a name isn't unique just because its letters are stored in pieces" {
   expect complaint("{headings}7,김,,\n8,\u{1100}\u{1175}\u{11b7},,\n")
     == (3, `name must be unique, but "김" is on line 2 too`)
+}
+
+test "ditto marks don't hide a worker beside a cell of two lines, or in a short row" {
+  expect complaint(
+    "card,name,hours,skills,address,gang\n7,Li,,,\"12 Dock St\nOakland\",\"\n8,Lin,,,3 Pier Rd,\"\n"
+  ) == (2, runs_on)
+  expect complaint("card,name,hours,skills,gang,note\n7,Ada,,,\"\n8,Bob,,,\",x\n") == (2, runs_on)
 }
