@@ -1,3 +1,5 @@
+import random
+
 const rules = """
   field card: unique number
   field name: unique text
@@ -118,4 +120,61 @@ test "ditto marks don't hide a worker beside a cell of two lines, or in a short 
     "card,name,hours,skills,address,gang\n7,Li,,,\"12 Dock St\nOakland\",\"\n8,Lin,,,3 Pier Rd,\"\n"
   ) == (2, runs_on)
   expect complaint("card,name,hours,skills,gang,note\n7,Ada,,,\"\n8,Bob,,,\",x\n") == (2, runs_on)
+}
+
+// The cells that a dispatcher might type after a worker's values, which may be too few.
+fn random_notes(edit rng: random.Rng) -> Text {
+  cells: List<Text> = [
+    "x",
+    "",
+    `"`,
+    `"`,
+    `" `,
+    ` "`,
+    "\"\u{a0}",
+    "\"12 Dock St\nOakland\"",
+    `"a, b"`,
+  ]
+  List.filled_by(rng.below(4), _ => ",{cells[rng.below(cells.size)]}").join("")
+}
+
+test "wherever ditto marks are, a roster is refused or has each worker with their own values" (
+  seed: u32,
+) {
+  var rng = random.new(Int(seed))
+  for _ in 0..200 {
+    var plain: List<Text> = [headings.trim()]
+    for card in 0..2 + rng.below(2) { plain.push("{card},Li {card},{rng.below(9)},crane") }
+
+    text = plain.map(line => line + random_notes(edit rng)).join(["\n", "\r\n"][rng.below(2)])
+    hall = roster_of(text) catch _ { continue }
+    expect (text, hall.workers) == (text, roster_of(plain.join("\n")).workers)
+  }
+}
+
+test "a cell with a line break is refused just if it begins with a comma or a line break" {
+  spaces = each("", " ", "\t\u{a0}")
+  (start, is_refused) = each(
+    ("\n", true),
+    ("\r\n", true),
+    ("\r", true),
+    (",\n", true),
+    (", Oakland\r\n", true),
+    (",\r", true),
+    (",", false),
+    ("", false),
+    ("x\n", false),
+    ("x,\r\n\n", false),
+  )
+
+  // The cell is a heading, or is on the second line of a worker's row.
+  cell = "\"{spaces}{start}{each("", "y")}\""
+  (text, line) =
+    each(("\n{cell},{headings}x,7,Li,,", 2), ("a,b,{headings}\n\"two\nlines\",{cell},7,Li,,", 3))
+
+  expect complaint(text) == if is_refused { (some(line), runs_on) } else { (none, "accepted") }
+}
+
+test "a row isn't ignored as blank if its quotes run on" {
+  expect complaint("{headings}7,Li,,\n,,,\"\n\"\n") == (3, runs_on)
 }
