@@ -25,14 +25,16 @@ None.
     job in the file that they can have.
 12. Tomorrow never starts at the rotation's first value that got work, while someone in it with
     another value waits.
+13. Each row of an accepted roster becomes one worker, with its own values.
 
 ## Other rules that a user would notice
 - The unique field has to be the very last rule, with no `when`. Rules that have one only earlier,
   or only under conditions, are refused even where no tie could happen.
 - A conditional rule is refused until an earlier rule separates those who meet its condition from
   those who don't. Skipping it could put three workers in a circle.
-- A cell may have line breaks, unless two of the row's lines each have as many commas as a whole
-  row. That's refused, since it's how two stray quotes, such as ditto marks, hide a worker.
+- A cell that has a line break, and begins with a comma or a line break, is refused even in a row
+  that's otherwise blank. There, LF and CR are line breaks, and Unicode's others are spaces.
+- A heading can't have a line break if the roster has no workers, since it may have taken them in.
 - There's one start, which the dispatcher gives on each run, and nothing is saved. Every rule that's
   `rotating from --start` gets it, and any other start has to be written in the rules.
 - A text is compared as a whole, by its UTF-8 bytes once it's normalized, and not by surname or by

@@ -74,6 +74,13 @@ Rules are refused unless:
 
 The roster is a comma-separated UTF-8 file, whose first row that isn't blank names the columns.
 
+A quoted cell or heading may have line breaks. But two stray quotes, such as ditto marks, would join
+their rows into one and hide a worker. So a roster is refused if a cell with a line break begins
+with a comma or a line break, spaces aside, or if two of a row's lines each have a whole row's commas.
+**A stray quote can't always be recognized.** One that has text after it, as in `"Big Joe`, can still
+hide the workers down to a later one, as in `6 ft 2"`, if their lines are short of commas or are
+split by another cell's line break.
+
 ## Jobs
 
 A jobs file has lines like these, in any order, and at least one `need`.
@@ -177,8 +184,8 @@ claims are on `fill` in [src/hiring.stet](src/hiring.stet), and in
   another case. The proofs take those as given.
 - **That a valid roster is accepted,** and that a `when` is taken as settled wherever this page says
   that it is.
-- **That stray quotes don't hide a worker,** by joining two lines of the roster into one row. They
-  still can if one of those lines is also short of a comma.
+- **That ditto marks don't hide a worker,** by joining two lines of the roster into one row. Other
+  stray quotes still can, as [Rules](#rules) says.
 - **That the printed recipe gives the printed keys.** A [clerk](src/clerk.tests) builds them from
   just the recipe and the cells, and follows its words on texts for every Unicode character.
 - **The rest of the output:** the table's layout, the words of `why` and of refusals, the command

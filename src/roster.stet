@@ -166,6 +166,22 @@ pub spec fn is_whole_file(header: [Text], rows: [Row], text: [u8]) -> Bool {
     and every at in 0..rows.size { are_cells_of(rows[at].cells, records[at + 1]) }
 }
 
+// A space that isn't part of a line's end.
+fn is_padding(char: Char) -> Bool { char.is_space() and char is not '\n' | '\r' }
+
+// A ditto mark is alone in its cell, so what it seems to quote begins with the end of that cell.
+fn follows_ditto_mark(cell: Str) -> Bool {
+  if not (cell.has('\n') or cell.has('\r')) { return false }
+  unicode.trim_where(cell, is_padding).get(0) is some(',' | '\n' | '\r')
+}
+
+fn runaway_quote(line: Int) -> Problem {
+  Problem {
+    line,
+    message: "a quote runs on into what looks like another row. Remove the quote or the line break",
+  }
+}
+
 fn read_filled_rows(text: Str) -> List<Row> {
   spec filled = filled_records(csv.without_bom(text.bytes, true))
   claim if succeeds {
@@ -180,23 +196,24 @@ fn read_filled_rows(text: Str) -> List<Row> {
     invariant reader.separator_byte() == ',' and not reader.is_exact()
 
     // A spreadsheet saves a blank row as a line of commas.
-    if reader.row.all(cell => cell.is_blank()) { continue }
-    rows.push(Row { line: reader.line, cells: reader.row })
+    if not reader.row.all(cell => cell.is_blank()) {
+      rows.push(Row { line: reader.line, cells: reader.row })
+    } else if reader.row.any(cell => follows_ditto_mark(cell)) {
+      fail runaway_quote(reader.line)
+    }
   }
 
   rows
 }
 
 // CSV takes all that's between two stray quotes, such as ditto marks, for one cell, and so joins
-// their rows into one. Unlike a note of several lines, that has a whole row's commas on each line.
+// their rows into one. Unlike a note of several lines, that begins where a cell would end, or has a
+// whole row's commas on each line.
 fn demand_single_row(row: Row, width: Size) {
+  if row.cells.any(cell => follows_ditto_mark(cell)) { fail runaway_quote(row.line) }
   if not row.cells.any(cell => cell.has('\n')) { return }
   if row.cells.join(",").lines().count(typed => typed.count(",") >= width - 1) > 1 {
-    fail Problem {
-      line: row.line,
-      message: "a quote runs on into what looks like another row. "
-        + "Remove the quote or the line break",
-    }
+    fail runaway_quote(row.line)
   }
 }
 
@@ -206,7 +223,7 @@ fn read_table(text: Str) -> (List<Text>, List<Row>) {
     every row in result.1 { row.cells.size == result.0.size }
   }
 
-  var rows = read_filled_rows(text) catch e {
+  var rows = read_filled_rows(text) catch csv.ParseError(e) {
     fail Problem { line: e.line, message: "{e.kind.message()}" }
   }
 
