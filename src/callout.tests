@@ -474,3 +474,30 @@ test "a gang that's larger than the day's work doesn't keep the start" with scen
     expect last_line(["need 1 general"], "1") == "Next start: 01"
   })
 }
+
+test "a job isn't filled twice because its name has other capitals" with scenarios {
+  with_hall(() => {
+    expect call(["need 2 ɔkwan", "need 2 Ɔkwan"]) == refused("today.jobs:2: Ɔkwan is needed twice")
+  })
+}
+
+test "names are found in any case, however their accents are stored" with scenarios {
+  with_hall(() => {
+    fields = "field card: unique number\nfield sınıf: one of Régulier, yardımcı"
+    write_file("rules", "{fields}\nby sınıf\nby card")
+    write_file("roster", "card,SINIF\n1,YARDIMCI\n2,Re\u{301}gulier\n3,yardımcı\n")
+    expect call([
+      "need 1 grua",
+      "need 1 grúa",
+      "need 1 ɔkwan",
+      "prefer Ɔkwan if card is 2",
+      "prefer GRU\u{301}A if card is 1",
+    ])
+      == printed([
+        "1. card 2 gets ɔkwan",
+        "2. card 1 gets grúa",
+        "3. card 3 gets grua",
+        "All jobs are filled.",
+      ])
+  })
+}
