@@ -1,7 +1,9 @@
 # Notes
 
 ## Open questions
-None.
+- **Should the recipe spell out which choices are the same?** It says only that "a choice may be in
+  either case". That's taken to cover i, ı, I and İ, and ß and ss, so its words are as they were.
+  Someone who writes a program from the recipe alone might not think of those.
 
 ## Rules that must always hold
 1. Sorting the keys as plain text calls the workers in exactly the order that the rules define,
@@ -47,8 +49,10 @@ None.
 - `is not A or B` means neither.
 - Nobody has to hold the starting number. A descending rotation runs down from it.
 - `--start` is refused if no rule uses it, and has no default, so a stale one is never used.
-- Keywords, fields, choices and column headings match in either case. Spaces around a cell, and
-  blank rows, are ignored.
+- Keywords match in either case, but only in ASCII letters. In a name, case is Unicode's full case
+  folding, so ﬁ is fi and ς is σ, and a dot above an i never counts.
+- Headings that aren't declared fields may repeat.
+- Spaces around a cell, and blank rows, are ignored.
 - In a rules file or a jobs file, lines end with LF or CR LF, and any other line break inside one is
   refused. So is a `#` that touches the word before it, since it might or might not begin a comment.
 - A line that has only spaces before its `#` is a comment, whatever follows. After a `#`, a tab or any

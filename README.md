@@ -72,6 +72,9 @@ Rules are refused unless:
   A `by` rule settles any condition on its field. If the earlier rule has a `when` of its own, the
   later one has to repeat it.
 
+Headings, fields, choices and job names are the same if they differ only in case, or in how an accent
+is stored. The letters i, ı, I and İ count as one, and ß as ss. Accents count, so `grua` isn't `grúa`.
+
 The roster is a comma-separated UTF-8 file, whose first row that isn't blank names the columns.
 
 A quoted cell or heading may have line breaks. But two stray quotes, such as ditto marks, would join
@@ -180,8 +183,9 @@ claims are on `fill` in [src/hiring.stet](src/hiring.stet), and in
 - **Printing the call:** the names, where the list stops, the unfilled counts and the next start.
   [src/day_model.tests](src/day_model.tests) compares the whole output with a plain model, which
   tries every way of handing out the jobs.
-- **What counts as the same:** a text's plain form, and whether a heading or a choice matches in
-  another case. The proofs take those as given.
+- **What counts as the same:** a text's plain form, and which spellings of a name match. The proofs
+  take those as given. [src/spelling.tests](src/spelling.tests) tries each letter's other spellings
+  in every place where names are compared.
 - **That a valid roster is accepted,** and that a `when` is taken as settled wherever this page says
   that it is.
 - **That ditto marks don't hide a worker,** by joining two lines of the roster into one row. Other

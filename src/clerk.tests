@@ -35,6 +35,10 @@ const text_conventions: List<Text> = [
   "Leave one ordinary space between words, and none at either end.",
 ]
 
+// How a choice looks in capitals, which is the same for either case. Both I and İ are capitals of
+// i.
+fn capitals(choice: Str) -> Text { unicode.nfc(unicode.upper(choice)).replace("İ", "I") }
+
 fn kind_of(description: Str) -> Kind {
   match description {
     "a number" => :number
@@ -44,7 +48,7 @@ fn kind_of(description: Str) -> Kind {
     else => {
       choices = description.strip_prefix("one of these choices, from lowest to highest: ")
         else panic("not a kind of column")
-      :ranked(choices.split_text(", ").map(choice => unicode.lower(choice)))
+      :ranked(choices.split_text(", ").map(choice => capitals(choice)))
     }
   }
 }
@@ -164,7 +168,7 @@ fn Clerk.measure(self, column: Str, value: Str) -> List<Int> {
     :number => [shifted(value, 3)]
     :date => groups_in(value.replace("-", "."))
     :text => @as_text(value)
-    :ranked(choices) => [choices.find(unicode.lower(value)) else panic("not a choice")]
+    :ranked(choices) => [choices.find(capitals(value)) else panic("not a choice")]
     :list => panic("lists aren't compared")
   }
 }
@@ -172,7 +176,7 @@ fn Clerk.measure(self, column: Str, value: Str) -> List<Int> {
 fn unquoted(value: Str) -> Str { value.trim_prefix("\"").trim_suffix("\"") }
 
 fn lists(cell: Str, choice: Str) -> Bool {
-  cell.replace(",", ";").split(';').any(item => unicode.equals_no_case(item.trim(), choice))
+  cell.replace(",", ";").split(';').any(item => capitals(item.trim()) == capitals(choice))
 }
 
 fn Clerk.meets(self, cells: Cells, clause: Str) -> Bool {

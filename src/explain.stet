@@ -27,7 +27,7 @@ fn find_row(hall: Roster, id: Str) -> Int {
 }
 
 pub fn cell_under(hall: Roster, row: Int, name: Str) -> Text? {
-  position = try hall.header.find_where(heading => is_named(heading, name))
+  position = try hall.column_named(name)
   cell = unicode.trim(hall.rows[row].cells[position])
   if cell.is_empty() { none } else { cell }
 }

@@ -2,6 +2,7 @@
 import text_search
 import time
 import unicode
+import ./names { Name }
 import ./values { Number, Value, max_digits }
 
 part proofs/fields
@@ -12,8 +13,8 @@ pub type Kind =
   | number(Decimals)
   | date
   | text
-  | one_of(List<Text>)  // ranked as they're listed
-  | any_of(List<Text>)  // a worker may have several, as with skills
+  | one_of(List<Name>)  // ranked as they're listed
+  | any_of(List<Name>)  // a worker may have several, as with skills
 
 // A unique field is required too.
 pub type Presence = required | optional | unique
@@ -129,8 +130,8 @@ pub spec fn stands_for(kind: Kind, text: Str, value: Value) -> Bool {
     :text => value is :text(plain) and plain == normalize(text) and plain != ""
     :one_of(choices) | :any_of(choices) => value is :number(rank)
       and 1 <= rank <= choices.size
-      and text_search.equals_no_case(choices[rank - 1], text)
-      and every earlier in choices[..rank - 1] { not text_search.equals_no_case(earlier, text) }
+      and names.are_same(choices[rank - 1].written, text)
+      and every earlier in choices[..rank - 1] { not names.are_same(earlier.written, text) }
   }
 }
 
@@ -151,7 +152,7 @@ fn Kind.read(self, text: Str) -> Value? {
       if normalized.is_empty() { none } else { :text(normalized) }
     }
     :one_of(choices) | :any_of(choices) => {
-      position = try choices.find_where(choice => text_search.equals_no_case(choice, text))
+      position = try names.find(choices, text)
       :number(position + 1)
     }
   }
@@ -164,7 +165,7 @@ pub fn Kind.description(self) -> Text {
       "a number with up to {decimals.with_noun("decimal", "decimals")} ({max_digits} digits in all)"
     :date => "a date such as 2027-01-31"
     :text => "some text"
-    :one_of(choices) | :any_of(choices) => "one of {choices.join(", ")}"
+    :one_of(choices) | :any_of(choices) => "one of {names.join(choices)}"
   }
 }
 
@@ -186,7 +187,7 @@ pub fn Field.show(self, value: Value) -> Text {
     (:number(decimals), :number(n)) => show_number(n, decimals)
     (:date, :number(n)) =>
       "{(n / 10_000).zero_pad(4)}-{(n / 100 % 100).zero_pad(2)}-{(n % 100).zero_pad(2)}"
-    (:one_of(choices) | :any_of(choices), :number(n)) => choices[n - 1]
+    (:one_of(choices) | :any_of(choices), :number(n)) => choices[n - 1].written
     (:text, :number(_)) => panic("a text field reads only texts")
   }
 }

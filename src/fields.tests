@@ -53,7 +53,7 @@ test "case doesn't count in any alphabet" {
 }
 
 test "a choice ranks as it's listed" {
-  class = field_of(:one_of(["steady", "A", "casual"]))
+  class = field_of(:one_of([Name("steady"), Name("A"), Name("casual")]))
   expect class.read("a") == :number(2)
   expect class.show(:number(2)) == "A"
   expect class.read("C") fails Mistake { message: `x must be one of steady, A, casual, not "C"` }

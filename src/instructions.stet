@@ -4,6 +4,7 @@ import ./conditions { comparing }
 import ./fields { Field, normalize }
 import ./groups { Group, byte_base, end_of_text, number_base }
 import ./keys { early, late, missing_first, missing_last, not_applicable }
+import ./names { Name }
 import ./order { Rule, Sorting }
 import ./recipe { Recipe }
 import ./values { Value }
@@ -14,11 +15,13 @@ pub fn digits(part: [Group]) -> Text { keys.spell(part).trim_prefix("-") }
 
 fn digits_of(value: Value) -> Text { digits(groups.encode(value)) }
 
-fn choice_codes(choices: [Text], is_descending: Bool) -> Text {
+fn choice_codes(choices: [Name], is_descending: Bool) -> Text {
   var codes = List<Text>()
   for position, choice in choices {
     code = groups.encode(:number(position + 1))
-    codes.push("{digits(if is_descending { groups.flip(code) } else { code })} for {choice}")
+    codes.push(
+      "{digits(if is_descending { groups.flip(code) } else { code })} for {choice.written}"
+    )
   }
 
   codes.join(", ")
@@ -79,7 +82,7 @@ fn column_line(field: Field) -> Text {
     :number(_) => "a number"
     :date => "a date"
     :text => "a text"
-    :one_of(choices) => "one of these choices, from lowest to highest: {choices.join(", ")}"
+    :one_of(choices) => "one of these choices, from lowest to highest: {names.join(choices)}"
     :any_of(_) => "a list of choices, with semicolons or commas between them"
   }
 

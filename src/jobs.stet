@@ -1,7 +1,7 @@
 // Reads a jobs file, which has one `need`, `skip` or `prefer` on each line. README.md has the
 // grammar.
-import text_search
 import ./fields { Field, Mistake }
+import ./names { Name }
 import ./order { Condition }
 import ./parse { Problem }
 import ./tokens { Tokens }
@@ -10,7 +10,7 @@ const max_count = 1_000_000
 
 pub type Count = Int where 0 <= it <= max_count
 
-pub data Job { name: Text, count: Count, conditions: List<Condition> = [] }
+pub data Job { name: Name, count: Count, conditions: List<Condition> = [] }
 pub data Skip { line: Int, conditions: List<Condition> }
 
 // Whoever meets the conditions asks for the job, which is a position among the sheet's jobs.
@@ -41,10 +41,11 @@ fn parse_count(edit line: Tokens) -> Count {
 }
 
 fn find_job(needed: [Job], name: Str) -> Int? {
-  needed.find_where(job => text_search.equals_no_case(job.name, name))
+  wanted = Name(name)
+  needed.find_where(job => job.name.is_same_as(wanted))
 }
 
-fn parse_name(edit line: Tokens, earlier: [Job]) -> Text {
+fn parse_name(edit line: Tokens, earlier: [Job]) -> Name {
   name = line.next_text("a job's name")
   if name.char_list().any(char => char.is_unsafe_to_print()) {
     fail Mistake { message: "{name} has a control character" }
@@ -52,7 +53,7 @@ fn parse_name(edit line: Tokens, earlier: [Job]) -> Text {
 
   if find_job(earlier, name) is not none { fail Mistake { message: "{name} is needed twice" } }
 
-  name
+  Name(name)
 }
 
 fn Sheet.add_line(

@@ -27,9 +27,9 @@ test "needs and skips come in any order, among comments and blank lines" {
 
   expect sheet_of(lines.join(each("\n", "\r\n"))) == Sheet {
     jobs: [
-      Job { name: "Crane", count: 2, conditions: [has_crane, under_forty] },
-      Job { name: "Pier #4,  general", count: 0 },
-      Job { name: "if", count: 1_000_000 },
+      Job { name: Name("Crane"), count: 2, conditions: [has_crane, under_forty] },
+      Job { name: Name("Pier #4,  general"), count: 0 },
+      Job { name: Name("if"), count: 1_000_000 },
     ],
     skips: [
       Skip { line: 2, conditions: [under_forty, has_crane] },

@@ -53,6 +53,15 @@ test "the recipe says how choices rank, even if no rule orders by them" with sce
   })
 }
 
+test "the recipe's choices can be found from their other spellings" with scenarios {
+  with_hall(() => {
+    class = "field class: one of Régulier, yardımcı, Straße, ɔkwan"
+    write_file("rules", "field card: unique number\n{class}\nby class\nby card")
+    write_file("roster", "card,class\n1,Ɔkwan\n2,STRASSE\n3,yardimcİ\n4,Re\u{301}gulier\n")
+    check_by_hand()
+  })
+}
+
 test "the recipe says how to spell names that have more than accents" with scenarios {
   with_hall(() => {
     write_file("rules", "field name: unique text\nlast if name is STRAUSS\nby name rotating from Ø")

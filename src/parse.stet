@@ -1,7 +1,7 @@
 // Reads a rules file, which has one field or one rule on each line. README.md has the grammar.
-import text_search
 import ./conditions { Comparison, among, comparing }
 import ./fields { Decimals, Field, Kind, Mistake, Presence, have_own_names }
+import ./names { Name }
 import ./order { Condition, Ordering, Place, Rule, Sorting, reads_only }
 import ./tokens { Tokens }
 import ./values { Value, max_digits }
@@ -30,13 +30,13 @@ fn read_value(field: Field, text: Str) -> Value {
   value
 }
 
-fn parse_choices(edit line: Tokens) -> List<Text> {
+fn parse_choices(edit line: Tokens) -> List<Name> {
   line.demand("of")
-  var choices = List<Text>()
+  var choices = List<Name>()
   loop {
     choice = line.next_text("a choice")
     demand_printable(choice)
-    if choices.any(other => text_search.equals_no_case(other, choice)) {
+    if names.find(choices, choice) is not none {
       fail Mistake { message: "{choice} is listed twice" }
     }
 
@@ -44,7 +44,7 @@ fn parse_choices(edit line: Tokens) -> List<Text> {
       fail Mistake { message: "a choice can't have `;` or `,` in it, as \"{choice}\" does" }
     }
 
-    choices.push(choice)
+    choices.push(Name(choice))
     if not line.eat(",") { return choices }
   }
 }
@@ -78,8 +78,7 @@ fn parse_place(edit line: Tokens) -> Place? {
 }
 
 pub fn find_field(declared: [Field], name: Str) -> Field? {
-  // The `==` is for the proof, since `equals_no_case` doesn't claim that a text equals itself.
-  declared.first_where(field => field.name == name or text_search.equals_no_case(field.name, name))
+  declared.first_where(field => names.are_same(field.name, name))
 }
 
 fn Parser.declaration(self, edit line: Tokens) -> Field {

@@ -1,9 +1,9 @@
 // Reads a roster: a CSV file with a header, and a row for each worker.
 import csv
-import text_search
 import unicode
 import ./calls { all_differ }
 import ./fields { Field, Mistake, stands_for }
+import ./names { Name }
 import ./order { Worker }
 import ./parse { Problem }
 import ./recipe { Recipe }
@@ -20,6 +20,7 @@ pub type Roster {
   pub readonly header: List<Text>,
   pub readonly rows: List<Row>,
   pub readonly workers: List<Worker>,
+  headings: List<Name>,  // the header again, for looking up a column on each line of a call
 }
   claim all_differ(@workers, @compiled.id_field)
   claim every field in @compiled.fields {
@@ -37,9 +38,9 @@ data Column { field: Field, position: Int }
 
 const list_separators = ascii_set(";,")
 
-pub fn is_named(heading: Str, name: Str) -> Bool {
-  text_search.equals_no_case(unicode.trim(heading), name)
-}
+pub fn is_named(heading: Str, name: Str) -> Bool { names.are_same(unicode.trim(heading), name) }
+
+pub fn Roster.column_named(self, name: Str) -> Int? { names.find(@headings, name) }
 
 // The items are all the choices that the cell names, and no others.
 spec fn is_list_of(items: [Value], field: Field, cell: Str) -> Bool {
@@ -55,6 +56,7 @@ spec fn is_list_of(items: [Value], field: Field, cell: Str) -> Bool {
 
 // The worker has what the cell says. Only an optional field's empty cell is missing.
 spec fn has_cell(worker: Worker, field: Field, cell: Str) -> Bool {
+  opaque
   if field.kind is :any_of(_) {
     return worker.lists.get(field.name) is some(items) and is_list_of(items, field, cell)
   }
@@ -278,5 +280,6 @@ pub fn read(text: Str, take compiled: Recipe) -> Roster {
     }
   }
 
-  Roster { compiled, header, rows, workers }
+  headings = header.map(heading => Name(unicode.trim(heading)))
+  Roster { compiled, header, rows, workers, headings }
 }

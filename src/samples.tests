@@ -1,11 +1,12 @@
 // Fields, workers and rules that several modules' tests share.
 import ./fields { Field }
+import ./names { Name }
 import ./order { Condition, Rule, Sorting, Worker }
 import ./values { Number }
 
 pub const card = Field { name: "card", kind: :number(0), presence: :unique }
 pub const hours = Field { name: "hours", kind: :number(0), presence: :optional }
-pub const skills = Field { name: "skills", kind: :any_of(["crane", "winch"]) }
+pub const skills = Field { name: "skills", kind: :any_of([Name("crane"), Name("winch")]) }
 
 pub const has_crane = Condition { field: skills, test: :has(:number(1)) }
 pub const under_forty = Condition { field: hours, test: :under(:number(40), false, false) }
