@@ -76,7 +76,7 @@ pub spec fn comes_from(worker: Worker, fields: [Field], header: [Text], cells: [
   }
 }
 
-fn find_column(header: [Text], field: Field) -> Column {
+fn find_column(header: [Text], line: Int, field: Field) -> Column {
   claim if succeeds {
     result.field == field
       and 0 <= result.position < header.size
@@ -87,7 +87,7 @@ fn find_column(header: [Text], field: Field) -> Column {
   position = header.find_where(heading => is_named(heading, field.name))
     else fail Problem { line: none, message: "no column is named {field.name}" }
   if header.count(heading => is_named(heading, field.name)) > 1 {
-    fail Problem { line: none, message: "more than one column is named {field.name}" }
+    fail Problem { line, message: "more than one column is named {field.name}" }
   }
 
   if is_named(header[position], key_heading) {
@@ -219,17 +219,17 @@ fn demand_single_row(row: Row, width: Size) {
   }
 }
 
-fn read_table(text: Str) -> (List<Text>, List<Row>) {
-  claim if succeeds { is_whole_file(result.0, result.1, text.bytes) }
+fn read_table(text: Str) -> (Row, List<Row>) {
+  claim if succeeds { is_whole_file(result.0.cells, result.1, text.bytes) }
   claim if succeeds {
-    every row in result.1 { row.cells.size == result.0.size }
+    every row in result.1 { row.cells.size == result.0.cells.size }
   }
 
   var rows = read_filled_rows(text) catch csv.ParseError(e) {
     fail Problem { line: e.line, message: "{e.kind.message()}" }
   }
 
-  if rows.is_empty() { return ([], []) }
+  if rows.is_empty() { return (Row { line: 1, cells: [] }, []) }
   header = rows.remove(0)
   width = header.cells.size
 
@@ -243,7 +243,7 @@ fn read_table(text: Str) -> (List<Text>, List<Row>) {
     demand_single_row(row, width)
   }
 
-  (header.cells, rows)
+  (header, rows)
 }
 
 fn demand_unique(field: Field, workers: [Worker], rows: [Row]) {
@@ -267,8 +267,9 @@ pub fn read(text: Str, take compiled: Recipe) -> Roster {
     }
   }
 
-  (header, rows) = read_table(text)
-  columns = compiled.fields.map(field => find_column(header, field))
+  (top, rows) = read_table(text)
+  header = top.cells
+  columns = compiled.fields.map(field => find_column(header, top.line, field))
   workers = rows.map(row => read_worker(columns, row.cells) catch mistake {
     fail Problem { line: row.line, message: mistake.message }
   })

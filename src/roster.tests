@@ -60,8 +60,8 @@ test "a bad cell is never taken as missing" {
 
 test "each field needs exactly one column" {
   expect complaint("") == (none, "no column is named card")
-  expect complaint("{each("Card", "card")},{headings}")
-    == (none, "more than one column is named card")
+  expect complaint("{each("Card", "card")},{headings}") == (1, "more than one column is named card")
+  expect complaint("\n,,\nSKİLLS,{headings}") == (3, "more than one column is named skills")
   expect complaint("note,note,{headings}") == (none, "accepted")
   expect roster_of(headings).workers.is_empty()
 }
