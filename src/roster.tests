@@ -178,3 +178,62 @@ test "a cell with a line break is refused just if it begins with a comma or a li
 test "a row isn't ignored as blank if its quotes run on" {
   expect complaint("{headings}7,Li,,\n,,,\"\n\"\n") == (3, runs_on)
 }
+
+// What's kept of a roster, or else why it's refused.
+fn reading_of(text: Str) -> (List<Text>, List<Row>, Problem?) {
+  hall = roster_of(text) catch problem { return ([], [], problem) }
+  (hall.header, hall.rows, none)
+}
+
+fn random_spaces(edit rng: random.Rng) -> Text {
+  spaces: List<Text> = [" ", " ", "\t", "\u{a0}", "\u{3000}"]
+  List.filled_by(rng.below(3), _ => spaces[rng.below(spaces.size)]).join("")
+}
+
+test "spaces around any quoted cells change no cell, line or refusal" (seed: u32) {
+  notes: List<Text> = ["", " ", "x", " a, b ", `6 ft 2" `, ` " , " `, "two \n lines", ",\nx"]
+  var rng = random.new(Int(seed))
+  for _ in 0..20 {
+    var tight: Text = ["", "\u{feff}"][rng.below(2)]
+    var spaced = copy tight
+    note_at = rng.below(5)
+    for row, line in ["card,name,hours,skills", "7, Li ,,crane", "8,Lin,4, "] {
+      var cells: List<Text> = line.split(',').map(cell => "{cell}")
+      cells.insert(note_at, notes[rng.below(notes.size)])
+      for at, cell in cells {
+        before: Text = if at > 0 {
+          ","
+        } else if row > 0 {
+          ["\n", "\r\n"][rng.below(2)]
+        } else {
+          ""
+        }
+
+        if rng.below(2) == 0 and not (cell.has(',') or cell.has('"') or cell.has('\n')) {
+          tight += before + cell
+          spaced += before + cell
+        } else {
+          quoted = "\"{cell.replace(`"`, `""`)}\""
+          tight += before + quoted
+          spaced += before + random_spaces(edit rng) + quoted + random_spaces(edit rng)
+        }
+      }
+    }
+
+    expect (spaced, reading_of(spaced)) == (spaced, reading_of(tight))
+  }
+}
+
+test "spaces in quotes, or around a cell that has none, are kept as they're written" {
+  text = "a,{headings} x , 7 , \" Li \"\" , \"\" \" ,\t, \"\" "
+  expect roster_of(text).rows[0].cells == [" x ", " 7 ", ` Li " , " `, "\t", ""]
+}
+
+test "any other text beside a cell's quotes is refused" {
+  space = each("", " ", "\u{a0}")
+  other = each("x", "\u{200b}", "\r", `"`)
+  expect complaint("{headings}7,{space}{other}{space}\"Li\",,").0 == 2
+  expect complaint("{headings}7,\"Li\"{space}{other}{space},,").0 == 2
+  expect complaint("{headings}7,\"Li\" {space}\"Na\",,")
+    == (2, "there's text after a cell's closing quote")
+}
