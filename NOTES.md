@@ -52,7 +52,7 @@
 - Keywords match in either case, but only in ASCII letters. In a name, case is Unicode's full case
   folding, so ﬁ is fi and ς is σ, and a dot above an i never counts.
 - Headings that aren't declared fields may repeat.
-- Spaces around a cell, and blank rows, are ignored.
+- Blank rows are ignored. So is any Unicode space around a cell, or beside its quotes.
 - In a rules file or a jobs file, lines end with LF or CR LF, and any other line break inside one is
   refused. So is a `#` that touches the word before it, since it might or might not begin a comment.
 - A line that has only spaces before its `#` is a comment, whatever follows. After a `#`, a tab or any
@@ -61,8 +61,8 @@
   refused in a field's name, in a choice, and in a rule's text once that's normalized.
 - One bad row refuses the whole roster, and only the first mistake is reported.
 - The keyed roster keeps undeclared columns, but replaces one named `dispatch_key`. If that's a
-  declared field, the roster is refused. The CSV has each cell as it was written, even one that a
-  spreadsheet would run as a formula.
+  declared field, the roster is refused. The CSV has each cell as it was written, less any spaces
+  outside its quotes, even one that a spreadsheet would run as a formula.
 - `call` goes down the order, and takes a worker if they and all who are already taken can have
   places at once. Then each in turn gets the first job that they asked for and can have, or else the
   earliest in the file that they can have.

@@ -76,6 +76,7 @@ Headings, fields, choices and job names are the same if they differ only in case
 is stored. The letters i, ı, I and İ count as one, and ß as ss. Accents count, so `grua` isn't `grúa`.
 
 The roster is a comma-separated UTF-8 file, whose first row that isn't blank names the columns.
+Spaces around a cell are ignored, and so are those beside its quotes, as in `7, "crane, lasher"`.
 
 A quoted cell or heading may have line breaks. But two stray quotes, such as ditto marks, would join
 their rows into one and hide a worker. So a roster is refused if a cell with a line break begins
@@ -143,7 +144,8 @@ with no mention of keys.
 
 **A roster that's accepted.**
 - Each of the file's rows below the header, unless it's blank, becomes one worker. Rows are counted
-  as CSV does, so a line break between quotes doesn't begin one.
+  as CSV does, so a line break between quotes doesn't begin one. Before that, spaces beside quotes
+  are dropped. That step keeps every quote and all that's inside them, and drops only spaces.
 - That worker's values are those in the row, under the fields' headings. A value is missing only
   if its field is optional and its cell is empty, apart from spaces.
 - No unique field repeats a value.
@@ -188,6 +190,7 @@ claims are on `fill` in [src/hiring.stet](src/hiring.stet), and in
   in every place where names are compared.
 - **That a valid roster is accepted,** and that a `when` is taken as settled wherever this page says
   that it is.
+- **That spaces beside a cell's quotes change nothing,** and that other text there is refused.
 - **That ditto marks don't hide a worker,** by joining two lines of the roster into one row. Other
   stray quotes still can, as [Rules](#rules) says.
 - **That the printed recipe gives the printed keys.** A [clerk](src/clerk.tests) builds them from

@@ -5,6 +5,7 @@ import ./calls { all_differ }
 import ./fields { Field, Mistake, stands_for }
 import ./names { Name }
 import ./order { Worker }
+import ./padding { is_padding }
 import ./parse { Problem }
 import ./recipe { Recipe }
 import ./values { Value }
@@ -168,9 +169,6 @@ pub spec fn is_whole_file(header: [Text], rows: [Row], text: [u8]) -> Bool {
     and every at in 0..rows.size { are_cells_of(rows[at].cells, records[at + 1]) }
 }
 
-// A space that isn't part of a line's end.
-fn is_padding(char: Char) -> Bool { char.is_space() and char is not '\n' | '\r' }
-
 // A ditto mark is alone in its cell, so what it seems to quote begins with the end of that cell.
 fn follows_ditto_mark(cell: Str) -> Bool {
   if not (cell.has('\n') or cell.has('\r')) { return false }
@@ -260,14 +258,17 @@ fn demand_unique(field: Field, workers: [Worker], rows: [Row]) {
 
 pub fn read(text: Str, take compiled: Recipe) -> Roster {
   claim if succeeds { result.compiled == compiled }
-  claim if succeeds { is_whole_file(result.header, result.rows, text.bytes) }
+  claim if succeeds {
+    is_whole_file(result.header, result.rows, padding.drop_around_quotes(text).bytes)
+  }
+
   claim if succeeds {
     every field in compiled.fields {
       if field.presence is :unique { all_differ(result.workers, field) }
     }
   }
 
-  (top, rows) = read_table(text)
+  (top, rows) = read_table(padding.drop_around_quotes(text))
   header = top.cells
   columns = compiled.fields.map(field => find_column(header, top.line, field))
   workers = rows.map(row => read_worker(columns, row.cells) catch mistake {
