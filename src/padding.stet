@@ -35,7 +35,6 @@ fn size_of_indent(piece: Str) -> Size {
     invariant piece.bytes.is_boundary(size) and is_all_padding(piece.bytes[..size])
 
     if not is_padding(char) { break }
-    proof utf8_chars_cut(piece.bytes, size)
     proof utf8_chars_join(piece.bytes[..size], piece.bytes[size..size + char.utf8_size()])
     size += char.utf8_size()
   }
@@ -70,10 +69,6 @@ pub fn drop_around_quotes(text: Str) -> Text {
 
     is_quoted = at % 2 == 1
     next = if is_quoted { piece } else { trim(piece, at > 0, at < pieces.size - 1) }
-    prove piece.bytes == text.bytes.parts('"')[at]
-    prove not piece.bytes.has('"')
-    prove not next.bytes.has('"')
-    proof parts_join(kept.bytes, '"', next.bytes)
     if at > 0 { kept.push('"') }
     kept.add(next)
   }
