@@ -4,6 +4,9 @@
 - **Should the recipe spell out which choices are the same?** It says only that "a choice may be in
   either case". That's taken to cover i, ı, I and İ, and ß and ss, so its words are as they were.
   Someone who writes a program from the recipe alone might not think of those.
+- **Should a control character in a rotating text be refused?** The next start prints it as U+FFFD,
+  which sorts later. Given that start, the rotation skips that value, and may come round to the one
+  that rule 12 passed over. Such cells are still accepted, since no ticket has ruled them out.
 
 ## Rules that must always hold
 1. Sorting the keys as plain text calls the workers in exactly the order that the rules define,
@@ -41,8 +44,8 @@
   `rotating from --start` gets it, and any other start has to be written in the rules.
 - A text is compared as a whole, by its UTF-8 bytes once it's normalized, and not by surname or by
   any language's alphabet. So Li comes before Li Na, and that before Lin.
-- Normalizing also respells some letters and signs, so Strauß is Strauss, and an en dash is a hyphen.
-  The recipe lists them all, if any field is a text.
+- Normalizing also respells some letters and signs, so Strauß is Strauss, and an en dash is a
+  hyphen. The recipe lists them all, if any field is a text.
 - Values that read alike aren't unique: 7 and 007, or José and JOSE.
 - Only an empty cell is missing. A missing value meets none of `<`, `<=`, `>` and `>=`, but does
   meet `is not 5`. Its place doesn't change with `descending` or `rotating`.
@@ -55,8 +58,8 @@
 - Blank rows are ignored. So is any Unicode space around a cell, or beside its quotes.
 - In a rules file or a jobs file, lines end with LF or CR LF, and any other line break inside one is
   refused. So is a `#` that touches the word before it, since it might or might not begin a comment.
-- A line that has only spaces before its `#` is a comment, whatever follows. After a `#`, a tab or any
-  other Unicode space counts as a space.
+- A line that has only spaces before its `#` is a comment, whatever follows. After a `#`, a tab or
+  any other Unicode space counts as a space.
 - The recipe has to be able to print the rules. So a control character or a direction mark is
   refused in a field's name, in a choice, and in a rule's text once that's normalized.
 - One bad row refuses the whole roster, and only the first mistake is reported.

@@ -25,7 +25,8 @@ It does have to compare the whole key.
 ## Rules
 
 A rules file declares the roster's columns, and then gives the rules, one on each line. Each rule
-breaks the ties that those above it leave. [examples/hall.rules](examples/hall.rules) is a longer one.
+breaks the ties that those above it leave. [examples/hall.rules](examples/hall.rules) is a longer
+one.
 
     field card: unique number
     field class: one of A, B, casual
@@ -57,13 +58,14 @@ Put `optional` before the kind if a cell may be empty, or `unique` if everyone h
 | `when CONDITION and CONDITION: RULE` | by that rule, if both workers meet every condition |
 
 Conditions are `class is A or B`, `class is not casual`, `hours is missing`, `skills has crane`,
-`skills lacks crane`, and `hours < 40` with `<`, `<=`, `>` or `>=`. Put straight double quotes around a
-name or a value that has spaces or signs in it, and around a value that's spelled `missing`, `not`
-or `--start`.
+`skills lacks crane`, and `hours < 40` with `<`, `<=`, `>` or `>=`. Put straight double quotes
+around a name or a value that has spaces or signs in it, and around a value that's spelled
+`missing`, `not` or `--start`.
 
-A line that begins with `#` is a comment. After anything else on its line, a comment needs a space or
-the line's end after its `#`. So `crane #2` is refused, and that name is written `"crane #2"`.
-**Careful: `crane # 2` begins a comment,** which takes the rest of the line, and any conditions in it.
+A line that begins with `#` is a comment. After anything else on its line, a comment needs a space
+or the line's end after its `#`. So `crane #2` is refused, and that name is written `"crane #2"`.
+**Careful: `crane # 2` begins a comment,** which takes the rest of the line, and any conditions in
+it.
 
 Rules are refused unless:
 - **The last one is `by` a unique field,** with no `when`. Otherwise two workers could be left tied.
@@ -72,18 +74,21 @@ Rules are refused unless:
   A `by` rule settles any condition on its field. If the earlier rule has a `when` of its own, the
   later one has to repeat it.
 
-Headings, fields, choices and job names are the same if they differ only in case, or in how an accent
-is stored. The letters i, ı, I and İ count as one, and ß as ss. Accents count, so `grua` isn't `grúa`.
+Headings, fields, choices and job names are the same if they differ only in case, or in how an
+accent is stored. The letters i, ı, I and İ count as one, and ß as ss. Accents count, so `grua`
+isn't `grúa`.
+
+## The roster
 
 The roster is a comma-separated UTF-8 file, whose first row that isn't blank names the columns.
 Spaces around a cell are ignored, and so are those beside its quotes, as in `7, "crane, lasher"`.
 
 A quoted cell or heading may have line breaks. But two stray quotes, such as ditto marks, would join
 their rows into one and hide a worker. So a roster is refused if a cell with a line break begins
-with a comma or a line break, spaces aside, or if two of a row's lines each have a whole row's commas.
-**A stray quote can't always be recognized.** One that has text after it, as in `"Big Joe`, can still
-hide the workers down to a later one, as in `6 ft 2"`, if their lines are short of commas or are
-split by another cell's line break.
+with a comma or a line break, spaces aside, or if two of a row's lines each have a whole row's
+commas. **A stray quote can't always be recognized.** One that has text after it, as in `"Big Joe`,
+can still hide the workers down to a later one, as in `6 ft 2"`, if their lines are short of commas
+or are split by another cell's line break.
 
 ## Jobs
 
@@ -95,10 +100,10 @@ A jobs file has lines like these, in any order, and at least one `need`.
     prefer crane if card is 7 or 31
 
 `need` gives a count of places, from 0 to 1000000, a job's name and any conditions. A name can't
-have a control character, or repeat another in either case. `skip if` leaves out everyone who meets
+have a control character, or be the same as another. `skip if` leaves out everyone who meets
 all of its conditions. `prefer` has everyone who meets all of its conditions ask for a job. It needs
-at least one condition, and the name of a `need` above or below it, in either case. Conditions,
-quotes and comments are as in a rules file, and use its fields, but no rule has to settle them.
+at least one condition, and the name of a `need` above or below it. Conditions, quotes, names
+and comments are as in a rules file, and use its fields, but no rule has to settle them.
 
 - **Who works.** A worker who isn't skipped *fits* a job if they meet its conditions and its count
   is above 0. Going down the order of calls, a worker is taken if they and everyone already taken
@@ -114,9 +119,9 @@ quotes and comments are as in a rules file, and use its fields, but no rule has 
   goes by the first. The rotation is everyone who meets that rule's `when` and has a value in its
   field. Of those who wait, the start is the cell of whoever comes first by that rule alone, or in a
   tie, has the earlier turn. But those who wait with the rotation's first value that got work are
-  passed over, unless nobody else in it waits, so that a large gang doesn't keep the start. If nobody
-  in the rotation gets a job, or none of them waits, it's today's start again. Nothing is saved, so
-  give it as `--start` tomorrow.
+  passed over, unless nobody else in it waits, so that a large gang doesn't keep the start. If
+  nobody in the rotation gets a job, or none of them waits, it's today's start again. Nothing is
+  saved, so give it as `--start` tomorrow.
 
 20,000 workers, 100 jobs and 3,000 places take about a second, or up to three with 500 `prefer`
 lines.
@@ -145,7 +150,8 @@ with no mention of keys.
 **A roster that's accepted.**
 - Each of the file's rows below the header, unless it's blank, becomes one worker. Rows are counted
   as CSV does, so a line break between quotes doesn't begin one. Before that, spaces beside quotes
-  are dropped. That step keeps every quote and all that's inside them, and drops only spaces.
+  are dropped. That step keeps every quote and all that's inside them. It drops only blank
+  characters, and no line's end.
 - That worker's values are those in the row, under the fields' headings. A value is missing only
   if its field is optional and its cell is empty, apart from spaces.
 - No unique field repeats a value.
@@ -171,10 +177,10 @@ claims are on `fill` in [src/hiring.stet](src/hiring.stet), and in
   or that they wait.
 - Tomorrow's start comes from the waiting worker whom [Jobs](#jobs) describes, unless nobody in the
   rotation works or nobody in it waits, when it stays. That worker never has the rotation's first
-  value that got work, while someone in it with another value waits. Finding the rotating rule and
-  that worker's cell is only tested. This doesn't promise everyone work in turn: the start doesn't
-  move on while a worker who's ahead of all who work keeps waiting, and the order within a gang
-  doesn't rotate.
+  value that got work, while someone in it with another value waits. Finding the rotating rule, and
+  finding and printing that worker's cell, are only tested. This doesn't promise everyone work in
+  turn: the start doesn't move on while a worker who's ahead of all who work keeps waiting, and the
+  order within a gang doesn't rotate.
 
 ## What's only tested
 
@@ -186,18 +192,18 @@ claims are on `fill` in [src/hiring.stet](src/hiring.stet), and in
   [src/day_model.tests](src/day_model.tests) compares the whole output with a plain model, which
   tries every way of handing out the jobs.
 - **What counts as the same:** a text's plain form, and which spellings of a name match. The proofs
-  take those as given. [src/spelling.tests](src/spelling.tests) tries each letter's other spellings
-  in every place where names are compared.
+  take those as given. [src/spelling.tests](src/spelling.tests) tries letters of every alphabet
+  in each place where names are compared.
 - **That a valid roster is accepted,** and that a `when` is taken as settled wherever this page says
   that it is.
 - **That spaces beside a cell's quotes change nothing,** and that other text there is refused.
 - **That ditto marks don't hide a worker,** by joining two lines of the roster into one row. Other
-  stray quotes still can, as [Rules](#rules) says.
+  stray quotes still can, as [The roster](#the-roster) says.
 - **That the printed recipe gives the printed keys.** A [clerk](src/clerk.tests) builds them from
   just the recipe and the cells, and follows its words on texts for every Unicode character.
 - **The rest of the output:** the table's layout, the words of `why` and of refusals, the command
   line, reading files and printing.
 - **Sorts that aren't byte by byte:** `sort -f`, `-d` and `-V`. No spreadsheet has been tried.
 
-The program isn't proved to finish, or never to crash. A few indexes, sums and lookups are checked as
-it runs, and would stop it with code 101.
+The program isn't proved to finish, or never to crash. A few indexes, sums and lookups are checked
+as it runs, and would stop it with code 101.

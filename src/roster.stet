@@ -57,7 +57,7 @@ spec fn is_list_of(items: [Value], field: Field, cell: Str) -> Bool {
 
 // The worker has what the cell says. Only an optional field's empty cell is missing.
 spec fn has_cell(worker: Worker, field: Field, cell: Str) -> Bool {
-  opaque
+  opaque  // or the proof of `read` gets lost in its cases
   if field.kind is :any_of(_) {
     return worker.lists.get(field.name) is some(items) and is_list_of(items, field, cell)
   }
