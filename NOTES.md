@@ -1,80 +1,68 @@
 # Notes
 
-## Open questions
-- **Should the recipe spell out which choices are the same?** It says only that "a choice may be in
-  either case". That's taken to cover i, ı, I and İ, and ß and ss, so its words are as they were.
-  Someone who writes a program from the recipe alone might not think of those.
-- **Should a control character in a rotating text be refused?** The next start prints it as U+FFFD,
-  which sorts later. Given that start, the rotation skips that value, and may come round to the one
-  that rule 12 passed over. Such cells are still accepted, since no ticket has ruled them out.
-
 ## Rules that must always hold
 1. Sorting the keys as plain text calls the workers in exactly the order that the rules define,
    even with negative numbers and names of different lengths.
 2. No two workers are ever tied. Rules that don't end with a unique field are refused, and so is
    a roster that repeats a unique value.
-3. Everyone on the roster is called once, and nobody's turn depends on where their row is.
+3. Each row of an accepted roster becomes one worker, who has that row's values and is called once.
+   Nobody's turn depends on where their row is.
 4. The rule that's named as deciding between two workers is the first that separates them, and it
    agrees with their keys.
 5. Following the printed recipe by hand gives the printed key.
 6. A value that can't be read exactly is refused, and never rounded, guessed or taken as missing.
 7. Nobody gets two jobs, a job that they don't fit, or work while skipped, and no job gets more than
    its count.
-8. No other way of handing out the jobs fills more places.
-9. Nobody waits who could work by moving others between jobs, or by replacing someone later in the
-   order.
-10. A worker who can have a job that they asked for never loses it to someone later in the order.
-    They can have it if they fit it, those ahead have left a place in it, and taking that leaves
-    places for the rest who were taken.
-11. Asking never changes who works. With no `prefer` line, each worker who's taken gets the earliest
-    job in the file that they can have.
-12. Tomorrow never starts at the rotation's first value that got work, while someone in it with
+8. No other way of handing out the jobs fills more places, and nobody waits who could work by moving
+   others between jobs, or by replacing someone later in the order.
+9. Asking for a job never changes who works. A worker who *can have* a job that they asked for, as
+   README.md defines it, never loses it to someone later in the order. With no `prefer` line, each
+   worker who's taken gets the earliest job in the file that they can have.
+10. Tomorrow never starts at the rotation's first value that got work, while someone in it with
     another value waits.
-13. Each row of an accepted roster becomes one worker, with its own values.
 
 ## Other rules that a user would notice
-- The unique field has to be the very last rule, with no `when`. Rules that have one only earlier,
-  or only under conditions, are refused even where no tie could happen.
-- A conditional rule is refused until an earlier rule separates those who meet its condition from
-  those who don't. Skipping it could put three workers in a circle.
-- A cell that has a line break, and begins with a comma or a line break, is refused even in a row
-  that's otherwise blank. There, LF and CR are line breaks, and Unicode's others are spaces.
-- A heading can't have a line break if the roster has no workers, since it may have taken them in.
-- There's one start, which the dispatcher gives on each run, and nothing is saved. Every rule that's
-  `rotating from --start` gets it, and any other start has to be written in the rules.
+
+### Values and names
 - A text is compared as a whole, by its UTF-8 bytes once it's normalized, and not by surname or by
-  any language's alphabet. So Li comes before Li Na, and that before Lin.
-- Normalizing also respells some letters and signs, so Strauß is Strauss, and an en dash is a
-  hyphen. The recipe lists them all, if any field is a text.
+  any language's alphabet. So Li comes before Li Na, and that before Lin. Normalizing also respells
+  some letters and signs, so Strauß is Strauss, and an en dash is a hyphen. The recipe lists them
+  all, if any field is a text.
 - Values that read alike aren't unique: 7 and 007, or José and JOSE.
-- Only an empty cell is missing. A missing value meets none of `<`, `<=`, `>` and `>=`, but does
-  meet `is not 5`. Its place doesn't change with `descending` or `rotating`.
-- `is not A or B` means neither.
+- `is not A or B` means neither, and a missing value meets it.
+- A missing value's place doesn't change with `descending` or `rotating`.
+- In a name, case is Unicode's full case folding, so ﬁ is fi and ς is σ, and a dot above an i never
+  counts.
+
+### The start
+- There's one `--start`, which every rule that's `rotating from --start` gets. It's refused if no
+  rule uses it, and has no default, so a stale one is never used.
 - Nobody has to hold the starting number. A descending rotation runs down from it.
-- `--start` is refused if no rule uses it, and has no default, so a stale one is never used.
-- Keywords match in either case, but only in ASCII letters. In a name, case is Unicode's full case
-  folding, so ﬁ is fi and ς is σ, and a dot above an i never counts.
-- Headings that aren't declared fields may repeat.
-- Blank rows are ignored. So is any Unicode space around a cell, or beside its quotes.
-- In a rules file or a jobs file, lines end with LF or CR LF, and any other line break inside one is
-  refused. So is a `#` that touches the word before it, since it might or might not begin a comment.
-- A line that has only spaces before its `#` is a comment, whatever follows. After a `#`, a tab or
-  any other Unicode space counts as a space.
-- The recipe has to be able to print the rules. So a control character or a direction mark is
-  refused in a field's name, in a choice, and in a rule's text once that's normalized.
-- One bad row refuses the whole roster, and only the first mistake is reported.
-- The keyed roster keeps undeclared columns, but replaces one named `dispatch_key`. If that's a
-  declared field, the roster is refused. The CSV has each cell as it was written, less any spaces
-  outside its quotes, even one that a spreadsheet would run as a formula.
-- `call` goes down the order, and takes a worker if they and all who are already taken can have
-  places at once. Then each in turn gets the first job that they asked for and can have, or else the
-  earliest in the file that they can have.
-- The next start is the value of whoever comes first, by the first `--start` rule alone, among those
-  in its rotation who wait. Those with its first value that got work are passed over, unless nobody
-  else in it waits. It stays as it was if none of them waits, or none of them gets a job.
-- The next start is printed as it's written, except that a line break is printed as a space, which
-  reads as the same value, and any other control character but a tab as U+FFFD.
-- A job's count is digits alone, so `+2`, `2.0` and `1,000` are refused. A direction mark in a job's
-  name counts as a control character. Spaces just inside its quotes are dropped.
-- `call` reads the rules, then the roster, then the jobs, and reports only the first mistake.
+- In the next start, a tab is kept, and a line break is printed as a space, which reads as the same
+  value.
+
+### Rules files and jobs files
+- Keywords match in either case, but only in ASCII letters.
+- Lines end with LF or CR LF, and any other line break inside one is refused.
+- A `#` that touches the word before it is refused, since it might or might not begin a comment.
+  Any Unicode space counts as a space after a `#`, or before one that begins its line.
+- Spaces just inside the quotes of a name or a value are dropped.
+- A control character is refused in a field's name, in a choice, and in a rule's text once that's
+  normalized, since the recipe has to print them. There and in a job's name, a direction mark counts
+  as one.
+- A job's count is digits alone, so `+2`, `2.0` and `1,000` are refused.
 - A file that has `prefer` lines and no `need` is refused at the first of them, for naming no job.
+
+### The roster
+- Headings that aren't declared fields may repeat.
+- Any Unicode space counts as a space around a cell, or beside its quotes.
+- The check for stray quotes covers a row that's otherwise blank. In it, LF and CR are line breaks,
+  and Unicode's others are spaces. If the roster has no workers, it also refuses a header whose text
+  goes on to a second line, since that may have taken them in.
+- The keyed roster keeps undeclared columns, but if `dispatch_key` is a declared field, the roster
+  is refused. The CSV has each cell as it was written, less any spaces outside its quotes, even one
+  that a spreadsheet would run as a formula.
+
+### Refusals
+- One mistake refuses a whole file, and only the first that's found is reported. The rules are read
+  first, then the roster, and then the jobs.
