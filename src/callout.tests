@@ -1,6 +1,6 @@
 // These tests run `dispatch call` on a simulated machine.
 import server/scenarios { CommandResult, run_command, write_file }
-import ./main
+import ./commands { call, printed, refused, with_files }
 
 const hall_fields = """
   field card: unique number
@@ -24,25 +24,7 @@ const hall_roster = """
   0512,,casual,,
   """
 
-fn with_hall(scene: fn()) {
-  scenarios.run(
-    main.main,
-    autostart: false,
-    files: [("rules", "{hall_fields}\nby card"), ("roster", hall_roster)],
-    scene,
-  )
-}
-
-fn call(lines: [Text], options: Str = "") -> CommandResult {
-  write_file("today.jobs", lines.join("\n"))
-  run_command("call rules roster today.jobs {options}")
-}
-
-fn printed(lines: [Text]) -> CommandResult { CommandResult { stdout: "{lines.join("\n")}\n" } }
-
-fn refused(message: Str) -> CommandResult {
-  CommandResult { exit_code: 1, stderr: "dispatch: {message}\n" }
-}
+fn with_hall(scene: fn()) { with_files("{hall_fields}\nby card", hall_roster, scene) }
 
 test "each turn is printed, down to the last worker who gets a job" with scenarios {
   with_hall(() => {
@@ -170,16 +152,16 @@ test "the start stays as it was given, if no casual gets a job or none waits" wi
 }
 
 test "the next start goes by the first --start rule alone" with scenarios {
-  with_hall(() => {
-    fields = "field card: unique number\nfield gang: optional number\nfield hours: number"
-    rules = [
-      "by hours rotating from 5",
-      "by gang rotating from --start, missing first",
-      "by card rotating from --start",
-    ]
-    write_file("rules", "{fields}\n{rules.join("\n")}")
-    write_file("roster", "card,gang,hours\n1,,5\n2,5,5\n3,4,6\n4,,7\n5,9,7\n6, 08 ,8\n7,8,9")
-
+  rules = """
+    field card: unique number
+    field gang: optional number
+    field hours: number
+    by hours rotating from 5
+    by gang rotating from --start, missing first
+    by card rotating from --start
+    """
+  rows = "card,gang,hours\n1,,5\n2,5,5\n3,4,6\n4,,7\n5,9,7\n6, 08 ,8\n7,8,9"
+  with_files(rules, rows, () => {
     // Only card 1 works, and has no gang.
     expect last_line(["need 1 general"], "5") == "Next start: 5"
 
@@ -191,23 +173,23 @@ test "the next start goes by the first --start rule alone" with scenarios {
 }
 
 test "the next start stays on one line, and can't drive the terminal" with scenarios {
-  with_hall(() => {
-    write_file("rules", "field name: unique text\nby name rotating from --start")
-    (cell, shown) = each(
-      ("LÍ \t Na\u{200f}", "LÍ \t Na\u{200f}"),
-      ("Li\nNa", "Li Na"),
-      ("Li\u{2028}Na", "Li Na"),
-      ("Li\u{1b}[2J", "Li\u{fffd}[2J"),
-    )
-    write_file("roster", "name,note\nAda,\n\" {cell}\",")
+  (cell, shown) = each(
+    ("LÍ \t Na\u{200f}", "LÍ \t Na\u{200f}"),
+    ("Li\nNa", "Li Na"),
+    ("Li\u{2028}Na", "Li Na"),
+    ("Li\u{1b}[2J", "Li\u{fffd}[2J"),
+  )
+  rules = "field name: unique text\nby name rotating from --start"
+  rows = "name,note\nAda,\n\" {cell}\","
+  with_files(rules, rows, () => {
     expect last_line(["need 1 general"], "a") == "Next start: {shown}"
   })
 }
 
 test "a worker is named as by `why`, and can't add a line of their own" with scenarios {
-  with_hall(() => {
-    write_file("rules", "field card: unique number\nby card")
-    write_file("roster", "card,Name\n 07 ,\n8,\"Li\n3. Lin\"\n")
+  rules = "field card: unique number\nby card"
+  rows = "card,Name\n 07 ,\n8,\"Li\n3. Lin\"\n"
+  with_files(rules, rows, () => {
     expect call(["need 2 general"]) == printed([
       "1. card 07 gets general",
       "2. Li\u{fffd}3. Lin (card 8) gets general",
@@ -427,9 +409,9 @@ test "other failures are as for the keyed roster" with scenarios {
 }
 
 test "a # in a job's name doesn't take its conditions" with scenarios {
-  with_hall(() => {
-    write_file("rules", "field card: unique number\nfield skills: any of crane, lasher\nby card\n")
-    write_file("roster", "card,skills\n1,\n2,crane\n")
+  rules = "field card: unique number\nfield skills: any of crane, lasher\nby card\n"
+  rows = "card,skills\n1,\n2,crane\n"
+  with_files(rules, rows, () => {
     expect call(["# Day shift", "need 1 crane #2 if skills has crane"]) == refused(
       "today.jobs:2: `#` touches what follows it. "
         + "Put a space after it for a comment, or quotes around a name or a value with `#` in it"
@@ -440,10 +422,10 @@ test "a # in a job's name doesn't take its conditions" with scenarios {
 }
 
 test "a gang that's larger than the day's work doesn't keep the start" with scenarios {
-  with_hall(() => {
-    fields = "field card: unique number\nfield gang: number\nfield skills: any of crane, lasher"
-    write_file("rules", "{fields}\nby gang rotating from --start\nby card")
-    write_file("roster", "card,gang,skills\n1,1,\n2,1,\n3,1,\n4,2,\n5,2,\n")
+  fields = "field card: unique number\nfield gang: number\nfield skills: any of crane, lasher"
+  rules = "{fields}\nby gang rotating from --start\nby card"
+  rows = "card,gang,skills\n1,1,\n2,1,\n3,1,\n4,2,\n5,2,\n"
+  with_files(rules, rows, () => {
     expect call(["need 2 general"], "--start 1") == printed([
       "1. card 1 gets general",
       "2. card 2 gets general",
@@ -482,10 +464,10 @@ test "a job isn't filled twice because its name has other capitals" with scenari
 }
 
 test "names are found in any case, however their accents are stored" with scenarios {
-  with_hall(() => {
-    fields = "field card: unique number\nfield sınıf: one of Régulier, yardımcı"
-    write_file("rules", "{fields}\nby sınıf\nby card")
-    write_file("roster", "card,SINIF\n1,YARDIMCI\n2,Re\u{301}gulier\n3,yardımcı\n")
+  fields = "field card: unique number\nfield sınıf: one of Régulier, yardımcı"
+  rules = "{fields}\nby sınıf\nby card"
+  rows = "card,SINIF\n1,YARDIMCI\n2,Re\u{301}gulier\n3,yardımcı\n"
+  with_files(rules, rows, () => {
     expect call([
       "need 1 grua",
       "need 1 grúa",
@@ -503,14 +485,11 @@ test "names are found in any case, however their accents are stored" with scenar
 }
 
 test "a space beside a quoted cell doesn't refuse the roster" with scenarios {
-  with_hall(() => {
-    write_file("rules", "field card: unique number\nfield skills: any of crane, lasher\nby card\n")
-    write_file(
-      "roster",
-      "card, \"name\" ,skills,address\n"
-        + "7, \"Roy, Émile\" , \"crane, lasher\",\"12 Dock St\nOakland\" \n"
-        + "3,Lin,,\n9,Ada, \"lasher\",\n",
-    )
+  rules = "field card: unique number\nfield skills: any of crane, lasher\nby card\n"
+  rows = "card, \"name\" ,skills,address\n"
+    + "7, \"Roy, Émile\" , \"crane, lasher\",\"12 Dock St\nOakland\" \n"
+    + "3,Lin,,\n9,Ada, \"lasher\",\n"
+  with_files(rules, rows, () => {
     expect call([
       "#need 9 general",
       `need 1 "crane #2" if skills has crane # not #4`,

@@ -2,6 +2,7 @@
 import csv
 import server/scenarios { CommandResult, run_command, start_command, write_file }
 import ./clerk { Clerk }
+import ./commands { refused, with_files }
 
 const hall_rules: Str = embed "../examples/hall.rules"
 const hall_roster: Str = embed "../examples/roster.csv"
@@ -10,27 +11,16 @@ const hall_why: Str = embed "../examples/why.txt"
 const hall_jobs: Str = embed "../examples/today.jobs"
 const hall_call: Str = embed "../examples/call.txt"
 
-fn with_hall(scene: fn()) {
-  scenarios.run(
-    main,
-    autostart: false,
-    files: [("rules", hall_rules), ("roster", hall_roster)],
-    scene,
-  )
-}
-
-fn refused(message: Str) -> CommandResult {
-  CommandResult { exit_code: 1, stderr: "dispatch: {message}\n" }
-}
+fn with_example(scene: fn()) { with_files(hall_rules, hall_roster, scene) }
 
 test "the example's recipe" with scenarios {
-  with_hall(() => {
+  with_example(() => {
     expect run_command("recipe rules --start 400") == CommandResult { stdout: hall_recipe }
   })
 }
 
 test "the example's call" with scenarios {
-  with_hall(() => {
+  with_example(() => {
     write_file("jobs", hall_jobs)
     expect run_command("call rules roster jobs --start 400") == CommandResult { stdout: hall_call }
   })
@@ -42,11 +32,11 @@ fn check_by_hand(options: Str = "") {
 }
 
 test "the example's recipe gives the example's keys" with scenarios {
-  with_hall(() => check_by_hand("--start 400"))
+  with_example(() => check_by_hand("--start 400"))
 }
 
 test "the recipe says how choices rank, even if no rule orders by them" with scenarios {
-  with_hall(() => {
+  with_example(() => {
     class = "field class: one of {each("A, B, casual", "B, casual, A")}"
     write_file("rules", "field card: unique number\n{class}\nfirst if class < casual\nby card")
     check_by_hand()
@@ -54,29 +44,23 @@ test "the recipe says how choices rank, even if no rule orders by them" with sce
 }
 
 test "the recipe's choices can be found from their other spellings" with scenarios {
-  with_hall(() => {
-    class = "field class: one of Régulier, yardımcı, Straße, ɔkwan"
-    write_file("rules", "field card: unique number\n{class}\nby class\nby card")
-    write_file("roster", "card,class\n1,Ɔkwan\n2,STRASSE\n3,yardimcİ\n4,Re\u{301}gulier\n")
-    check_by_hand()
-  })
+  class = "field class: one of Régulier, yardımcı, Straße, ɔkwan"
+  rules = "field card: unique number\n{class}\nby class\nby card"
+  rows = "card,class\n1,Ɔkwan\n2,STRASSE\n3,yardimcİ\n4,Re\u{301}gulier\n"
+  with_files(rules, rows, () => check_by_hand())
 }
 
 test "the recipe says how to spell names that have more than accents" with scenarios {
-  with_hall(() => {
-    write_file("rules", "field name: unique text\nlast if name is STRAUSS\nby name rotating from Ø")
-    write_file("roster", "name\nStrauß\nSmith–Jones\nSøren  Łoś\nO’Neil\nАндрей\nＬｉ\n김민준\n")
-    check_by_hand()
-  })
+  rules = "field name: unique text\nlast if name is STRAUSS\nby name rotating from Ø"
+  rows = "name\nStrauß\nSmith–Jones\nSøren  Łoś\nO’Neil\nАндрей\nＬｉ\n김민준\n"
+  with_files(rules, rows, () => check_by_hand())
 }
 
 test "the recipe says what to do with a cell that has only a space" with scenarios {
-  with_hall(() => {
-    fields = "field card: unique number\nfield gang: optional text"
-    write_file("rules", "{fields}\nby gang, missing last\nby card")
-    write_file("roster", "card,gang\n7, \n")
-    check_by_hand()
-  })
+  fields = "field card: unique number\nfield gang: optional text"
+  rules = "{fields}\nby gang, missing last\nby card"
+  rows = "card,gang\n7, \n"
+  with_files(rules, rows, () => check_by_hand())
 }
 
 fn called_cards(start: Int) -> Text {
@@ -85,7 +69,7 @@ fn called_cards(start: Int) -> Text {
 }
 
 test "the example's order, as the starting number rotates" with scenarios {
-  with_hall(() => {
+  with_example(() => {
     registered = "90 63 7 31 58 12 44 219 204"
     expect called_cards(400) == "{registered} 400 1001 377"
     expect called_cards(401) == "{registered} 1001 377 400"
@@ -94,9 +78,9 @@ test "the example's order, as the starting number rotates" with scenarios {
 }
 
 test "the keyed roster keeps every column" with scenarios {
-  with_hall(() => {
-    write_file("rules", "field card: unique number\nby card descending")
-    write_file("roster", "card,note\n-1,\"a, b\"\n5,\n")
+  rules = "field card: unique number\nby card descending"
+  rows = "card,note\n-1,\"a, b\"\n5,\n"
+  with_files(rules, rows, () => {
     expect run_command("roster rules roster").stdout.lines() == [
       "turn  card  note  dispatch_key",
       "   1  5           K-498.994",
@@ -108,9 +92,9 @@ test "the keyed roster keeps every column" with scenarios {
 }
 
 test "a keyed roster keeps its cells as written, and can be keyed again" with scenarios {
-  with_hall(() => {
-    write_file("rules", "field name: unique text\nfield hours: number\nby hours\nby name")
-    write_file("roster", "name,hours\n=A1,+5\n't Hart,-5\n'=x,5\n-,5\n")
+  rules = "field name: unique text\nfield hours: number\nby hours\nby name"
+  rows = "name,hours\n=A1,+5\n't Hart,-5\n'=x,5\n-,5\n"
+  with_files(rules, rows, () => {
     keyed = run_command("roster rules roster --csv").stdout
     expect keyed.contains(",=A1,+5\n")
     write_file("roster", keyed)
@@ -119,9 +103,9 @@ test "a keyed roster keeps its cells as written, and can be keyed again" with sc
 }
 
 test "an old key is replaced, however its heading is typed" with scenarios {
-  with_hall(() => {
-    write_file("rules", "field card: unique number\nby card")
-    write_file("roster", "card, Dispatch_Key,note\n5,K-500,x\n")
+  rules = "field card: unique number\nby card"
+  rows = "card, Dispatch_Key,note\n5,K-500,x\n"
+  with_files(rules, rows, () => {
     expect run_command("roster rules roster --csv").stdout
       == "dispatch_key,card,note\nK-501.005,5,x\n"
     expect run_command("roster rules roster").stdout.lines()
@@ -132,13 +116,13 @@ test "an old key is replaced, however its heading is typed" with scenarios {
 fn why(ids: Str) -> CommandResult { run_command("why rules roster --start 400 {ids}") }
 
 test "the deciding rule is the same whichever worker is named first" with scenarios {
-  with_hall(() => {
+  with_example(() => {
     expect why(each("7 31", "31 007")) == CommandResult { stdout: hall_why }
   })
 }
 
 test "rules that don't apply, and missing values, are shown as such" with scenarios {
-  with_hall(() => {
+  with_example(() => {
     casuals = why("377 1001").stdout
     expect casuals.starts_with("Tui Faleolo (card 1001) goes before Sam Ortiz (card 377).\nRule 6,")
     expect casuals.count("doesn't apply") == 4
@@ -147,13 +131,13 @@ test "rules that don't apply, and missing values, are shown as such" with scenar
 }
 
 test "a condition's answer is shown for each worker" with scenarios {
-  with_hall(() => {
+  with_example(() => {
     expect why("58 31").stdout.words().list().join(" ").contains("has crane yes no decides")
   })
 }
 
 test "workers are named by the last rule's field" with scenarios {
-  with_hall(() => {
+  with_example(() => {
     expect why("7 8") == refused("nobody on the roster has card 8")
     expect why("7 07") == refused("7 and 07 are the same worker")
     expect why("7 Li") == refused(`card must be a whole number of up to 18 digits, not "Li"`)
@@ -168,7 +152,7 @@ test "workers are named by the last rule's field" with scenarios {
 }
 
 test "a bad roster prints nobody" with scenarios {
-  with_hall(() => {
+  with_example(() => {
     write_file("roster", "{hall_roster}012,Pat,casual,,,\n")
     expect run_command("roster rules roster --start 1")
       == refused("roster:14: card must be unique, but 12 is on line 3 too")
@@ -176,7 +160,7 @@ test "a bad roster prints nobody" with scenarios {
 }
 
 test "a refusal names the file and the line, and prints nothing else" with scenarios {
-  with_hall(() => {
+  with_example(() => {
     expect run_command("recipe rules")
       == refused("rules:15: give the card to rotate from, with --start")
 
@@ -189,14 +173,14 @@ test "a refusal names the file and the line, and prints nothing else" with scena
 }
 
 test "a file that can't be read exits with 2" with scenarios {
-  with_hall(() => {
+  with_example(() => {
     expect run_command("recipe x")
       == CommandResult { exit_code: 2, stderr: "dispatch: \"x\": no such file or folder\n" }
   })
 }
 
 test "a reader that goes away ends the tool with 141" with scenarios {
-  with_hall(() => {
+  with_example(() => {
     process = start_command("recipe rules --start 400")
     process.close_output()
     expect process.wait_for_exit(1m) == 141
@@ -204,9 +188,9 @@ test "a reader that goes away ends the tool with 141" with scenarios {
 }
 
 test "a field that's named like the key isn't dropped from the keyed roster" with scenarios {
-  with_hall(() => {
-    write_file("rules", "field Dispatch_Key: unique number\nby dispatch_key")
-    write_file("roster", "dispatch_key,name\n7,Li\n")
+  rules = "field Dispatch_Key: unique number\nby dispatch_key"
+  rows = "dispatch_key,name\n7,Li\n"
+  with_files(rules, rows, () => {
     expect run_command("roster rules roster --csv")
       == refused("roster: the new keys would replace Dispatch_Key. Give that field another name")
   })
