@@ -1,12 +1,12 @@
 // Goes from the text of generated rosters and jobs files to what `call` prints, and compares that
-// with a plain model of the ticket. This covers the parsing and printing around the matching.
+// with a plain model of "Jobs" in README.md. This covers the parsing and printing around the
+// matching.
 import random
 import ./callout
 import ./jobs
 import ./parse
-import ./recipe
-import ./roster
 import ./rotation
+import ./samples { roster_of }
 import ./trial
 
 data Person { card: Int, is_casual: Bool, has_crane: Bool, has_winch: Bool, gang: Int? }
@@ -73,11 +73,11 @@ fn Day.printed(self) -> Text {
     when class is casual: by gang {if @is_descending { "descending" } else { "" }} rotating from --start, missing first
     by card
     """
-  book = parse.rulebook(rules, "{@start}")
   rows = "card,class,skills,gang\n" + @people.map(person => person.row()).join("")
-  hall = roster.read(rows, recipe.compile(book.fields, book.rules))
+  hall = roster_of(rules, rows, "{@start}")
   needs = List.filled_by(@lines.size, at => @lines[at].text(at + 1)).join("")
-  callout.of(hall, jobs.read(needs, book.fields), rotation.of(book, "{@start}"))
+  today = rotation.of(parse.rulebook(rules, "{@start}"), "{@start}")
+  callout.of(hall, jobs.read(needs, hall.compiled.fields), today)
 }
 
 // How many steps around the rotation someone is, if they're in it. Gangs are below 10.

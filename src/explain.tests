@@ -1,7 +1,6 @@
 import ./instructions
 import ./listing
-import ./parse
-import ./recipe
+import ./samples { recipe_of }
 
 const hall_rules: Str = embed "../examples/hall.rules"
 const hall_roster: Str = embed "../examples/roster.csv"
@@ -21,8 +20,7 @@ test "damaged files are refused or answered, and never crash" (
 ) {
   rules: Text = if in_rules { damaged(hall_rules, position, new_byte) } else { hall_rules }
   rows: Text = if in_rules { hall_roster } else { damaged(hall_roster, position, new_byte) }
-  book = parse.rulebook(rules, "400") catch _ { return }
-  compiled = recipe.compile(book.fields, book.rules) catch _ { return }
+  compiled = recipe_of(rules, "400") catch _ { return }
   expect instructions.of(compiled).contains("Rule 1:")
   hall = roster.read(rows, compiled) catch _ { return }
   expect listing.as_table(hall).lines().size == hall.workers.size + 1

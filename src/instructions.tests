@@ -1,5 +1,6 @@
 import ./clerk { Clerk }
 import ./parse
+import ./samples { recipe_of }
 
 fn steps_of(line: Str) -> List<Text> {
   rule_steps(parse.rulebook("field class: one of A, B\nfield name: text\n{line}").rules[0])
@@ -18,10 +19,7 @@ test "those who go last get the later group" {
   expect steps_of("last if class is B") == ["Write 002 if class is B, and otherwise 001."]
 }
 
-fn clerk_for_names() -> Clerk {
-  book = parse.rulebook("field name: unique text\nby name")
-  Clerk(of(recipe.compile(book.fields, book.rules)))
-}
+fn clerk_for_names() -> Clerk { Clerk(of(recipe_of("field name: unique text\nby name"))) }
 
 fn check_plain_form(reader: Clerk, typed: Str) {
   plain = normalize(typed)

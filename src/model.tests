@@ -7,8 +7,9 @@ import ./explain
 import ./instructions
 import ./listing
 import ./parse
-import ./recipe { Recipe }
-import ./roster
+import ./recipe
+import ./roster { Roster }
+import ./samples { roster_of }
 
 table Class | cell: Str     | rank: Int {
   steady    | "steady"      | 1
@@ -219,18 +220,23 @@ type Unique = Column where it is :card | :badge | :sworn
 
 data Closing { column: Unique, is_descending: Bool, start: Person? }
 
-fn compiled(steps: [Step]) -> Recipe? {
+fn rules_file(steps: [Step]) -> Text {
   var lines: List<Text> = ["field skills: any of winch, crane"]
   for column in Column.all { lines.push("field {column.name}: {column.declaration}") }
-  book = parse.rulebook((lines + steps.map(step => step.line())).join("\n"))
-  recipe.compile(book.fields, book.rules) catch _ { return none }
+  (lines + steps.map(step => step.line())).join("\n")
+}
+
+fn is_refused(steps: [Step]) -> Bool {
+  book = parse.rulebook(rules_file(steps))
+  _ = recipe.compile(book.fields, book.rules) catch _ { return true }
+  false
 }
 
 // Mends refused rules in the way that the refusals advise.
 fn mended(drafts: [Step], closing: Closing) -> List<Step> {
   var steps = List<Step>()
   for draft in drafts {
-    if compiled(steps + [draft, by_card]) is none {
+    if is_refused(steps + [draft, by_card]) {
       for question in draft.questions() { steps.push(for_everyone(:split(question, true))) }
     }
 
@@ -244,16 +250,16 @@ fn Person.cells(self) -> List<Text> {
   Column.all.map(column => @entry(column).cell) + [@skills.cell]
 }
 
-fn hall_of(steps: [Step], people: [Person], padding: Str = "") -> roster.Roster {
+fn roster_file(people: [Person], padding: Str = "") -> Text {
   var text = "{Column.all.map(column => column.name).join(",")},skills\n"
   for person in people {
     text += "{person.cells().map(cell => "{padding}{cell}{padding}").join(",")}\n"
   }
 
-  roster.read(text, compiled(steps) else panic("mended rules are accepted"))
+  text
 }
 
-fn check_why(hall: roster.Roster, steps: [Step], ahead: Person, behind: Person, keys: [Text]) {
+fn check_why(hall: Roster, steps: [Step], ahead: Person, behind: Person, keys: [Text]) {
   :sort(id, _, _, _) = steps[steps.size - 1].action else panic("the last rule is a `by`")
   (first, second) = (ahead.entry(id).cell, behind.entry(id).cell)
   at = deciding_step(steps, ahead, behind)
@@ -279,9 +285,9 @@ fn check_why(hall: roster.Roster, steps: [Step], ahead: Person, behind: Person, 
 }
 
 fn check_order(steps: [Step], people: [Person]) {
-  hall = hall_of(steps, people)
+  hall = roster_of(rules_file(steps), roster_file(people))
   keyed = listing.as_csv(hall)
-  expect listing.as_csv(hall_of(steps, people.reversed())) == keyed
+  expect listing.as_csv(roster_of(rules_file(steps), roster_file(people.reversed()))) == keyed
 
   rows = csv.rows(keyed, ',')[1..]
   called: List<Person> = rows.map(row => {
@@ -304,7 +310,7 @@ fn check_order(steps: [Step], people: [Person]) {
 
 fn check_recipe(steps: [Step], people: [Person]) {
   for padding in ["", " \u{a0}"] {
-    hall = hall_of(steps, people, padding)
+    hall = roster_of(rules_file(steps), roster_file(people, padding))
     Clerk(instructions.of(hall.compiled)).check_keys(listing.as_csv(hall))
   }
 }

@@ -1,4 +1,5 @@
 import random
+import ./samples { roster_of }
 
 const rules = """
   field card: unique number
@@ -13,33 +14,29 @@ const headings = "card,name,hours,skills\n"
 const runs_on =
   "a quote runs on into what looks like another row. Remove the quote or the line break"
 
-fn roster_of(text: Str) -> Roster {
-  book = parse.rulebook(rules)
-  read(text, recipe.compile(book.fields, book.rules) catch _ { panic("those rules are valid") })
-}
-
 fn complaint(text: Str) -> (Int?, Text) {
-  _ = roster_of(text) catch problem { return (problem.line, problem.message) }
+  _ = roster_of(rules, text) catch problem { return (problem.line, problem.message) }
   (none, "accepted")
 }
 
 test "a spreadsheet's export is read by its headings" {
   text = "\u{feff}Skills,note, Card ,NAME,hours\r\n\"winch, Crane;\",x, 07 ,Li,\r\n,,,,\r\n"
-  [worker] = roster_of(text).workers else panic("there's one worker")
+  [worker] = roster_of(rules, text).workers else panic("there's one worker")
   expect worker.values == Map.of_pairs([("card", :number(7)), ("name", :text("li"))])
   expect worker.lists["skills"] == [:number(2), :number(1)]
 }
 
 test "only blank rows are skipped" {
   text = "note,{headings}\"two\nlines\",7,Li,,\n\n , ,\u{a0},,\n#,8,Lin,,"
-  expect roster_of(text).rows.map(row => (row.line, row.cells[1][..])) == [(2, "7"), (6, "8")]
+  expect roster_of(rules, text).rows.map(row => (row.line, row.cells[1][..]))
+    == [(2, "7"), (6, "8")]
   expect complaint("{text}\nback on Monday,,,,")
     == (7, "card is empty, but isn't declared optional")
 }
 
 test "a heading that only resembles a field's name isn't its column" {
   text = "card no,old card,cárd,car,,{headings}1,2,3,4,5,7,Li,,\n"
-  expect roster_of(text).workers[0].values["card"] == :number(7)
+  expect roster_of(rules, text).workers[0].values["card"] == :number(7)
 }
 
 test "a unique value can't be repeated in another spelling" {
@@ -63,7 +60,7 @@ test "each field needs exactly one column" {
   expect complaint("{each("Card", "card")},{headings}") == (1, "more than one column is named card")
   expect complaint("\n,,\nSKİLLS,{headings}") == (3, "more than one column is named skills")
   expect complaint("note,note,{headings}") == (none, "accepted")
-  expect roster_of(headings).workers.is_empty()
+  expect roster_of(rules, headings).workers.is_empty()
 }
 
 test "ditto marks don't hide the worker between them" {
@@ -84,7 +81,7 @@ test "wherever quotes stray, a roster is refused or has everyone who was typed" 
     text += "{each(Note.all).cell},{middle},{each(Note.all).cell.upper_ascii()}\n"
   }
 
-  hall = roster_of(text) catch _ {
+  hall = roster_of(rules, text) catch _ {
     expect text.has('"')
     return
   }
@@ -94,7 +91,7 @@ test "wherever quotes stray, a roster is refused or has everyone who was typed" 
 
 test "a note may have both line breaks and commas" {
   text = "note,{headings}\"12 Dock St,\nOakland, CA\",7,\"Li, Na\",,\"crane,\nwinch\"\n"
-  expect roster_of(text).workers.size == 1
+  expect roster_of(rules, text).workers.size == 1
 }
 
 test "a line of spaces at the end, or a blank row above the header, is ignored" {
@@ -104,10 +101,10 @@ test "a line of spaces at the end, or a blank row above the header, is ignored" 
 
 test "a blank row of any width, anywhere, changes nobody" {
   var lines: List<Text> = [headings.trim(), "7,Li,,", "8,Lin,4,crane"]
-  workers = roster_of(lines.join("\n")).workers
+  workers = roster_of(rules, lines.join("\n")).workers
   cell: Text = each("", " ", "\t", "\u{a0}", `""`)
   lines.insert(each(0..=3), List.filled(each(1..=6), cell).join(","))
-  expect roster_of(lines.join("\n")).workers == workers
+  expect roster_of(rules, lines.join("\n")).workers == workers
 }
 
 test "a name isn't unique just because its letters are stored in pieces" {
@@ -147,8 +144,8 @@ test "wherever ditto marks are, a roster is refused or has each worker with thei
     for card in 0..2 + rng.below(2) { plain.push("{card},Li {card},{rng.below(9)},crane") }
 
     text = plain.map(line => line + random_notes(edit rng)).join(["\n", "\r\n"][rng.below(2)])
-    hall = roster_of(text) catch _ { continue }
-    expect (text, hall.workers) == (text, roster_of(plain.join("\n")).workers)
+    hall = roster_of(rules, text) catch _ { continue }
+    expect (text, hall.workers) == (text, roster_of(rules, plain.join("\n")).workers)
   }
 }
 
@@ -181,7 +178,7 @@ test "a row isn't ignored as blank if its quotes run on" {
 
 // What's kept of a roster, or else why it's refused.
 fn reading_of(text: Str) -> (List<Text>, List<Row>, Problem?) {
-  hall = roster_of(text) catch problem { return ([], [], problem) }
+  hall = roster_of(rules, text) catch problem { return ([], [], problem) }
   (hall.header, hall.rows, none)
 }
 
@@ -226,7 +223,7 @@ test "spaces around any quoted cells change no cell, line or refusal" (seed: u32
 
 test "spaces in quotes, or around a cell that has none, are kept as they're written" {
   text = "a,{headings} x , 7 , \" Li \"\" , \"\" \" ,\t, \"\" "
-  expect roster_of(text).rows[0].cells == [" x ", " 7 ", ` Li " , " `, "\t", ""]
+  expect roster_of(rules, text).rows[0].cells == [" x ", " 7 ", ` Li " , " `, "\t", ""]
 }
 
 test "any other text beside a cell's quotes is refused" {

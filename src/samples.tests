@@ -1,8 +1,12 @@
-// Fields, workers and rules that several modules' tests share.
+// Fields, workers, rules and rosters that several modules' tests share.
 import ./fields { Field }
 import ./names { Name }
 import ./order { Condition, Rule, Sorting, Worker }
+import ./parse
+import ./recipe { Recipe }
+import ./roster { Roster }
 import ./values { Number }
+import ./wording
 
 pub const card = Field { name: "card", kind: :number(0), presence: :unique }
 pub const hours = Field { name: "hours", kind: :number(0), presence: :optional }
@@ -25,4 +29,14 @@ pub fn rule_by(field: Field, conditions: [Condition] = []) -> Rule {
 
 pub fn first_if(condition: Condition, conditions: [Condition] = []) -> Rule {
   Rule { line: 1, conditions, ordering: :put(:first, condition) }
+}
+
+// These two read files as main does. A mistake in a file is a `Problem`.
+pub fn recipe_of(rules: Str, start: Text? = none) -> Recipe {
+  book = parse.rulebook(rules, start)
+  recipe.compile(book.fields, book.rules) catch refusal { fail wording.of_refusal(refusal, book) }
+}
+
+pub fn roster_of(rules: Str, rows: Str, start: Text? = none) -> Roster {
+  roster.read(rows, recipe_of(rules, start))
 }

@@ -2,15 +2,11 @@
 import unicode
 import ./jobs
 import ./parse
-import ./recipe
-import ./roster { Roster }
+import ./samples { roster_of }
 
 const card = "field card: unique number"
 
-fn hall_of(field: Str, rows: Str) -> Roster {
-  book = parse.rulebook("{card}\nfield {field}\nby card")
-  roster.read(rows, recipe.compile(book.fields, book.rules))
-}
+fn rules_with(field: Str) -> Text { "{card}\nfield {field}\nby card" }
 
 type Place =
   | heading
@@ -30,17 +26,17 @@ type Place =
 fn Place.read(self, one: Str, other: Str) {
   choice = "x: one of {one}"
   match self {
-    :heading => _ = hall_of("{one}: number", "card,{other}\n7,1")
+    :heading => _ = roster_of(rules_with("{one}: number"), "card,{other}\n7,1")
     :field_in_rule => _ = parse.rulebook("field {one}: number\nby {other}")
     :field_in_jobs =>
       _ = jobs.read("need 1 x if {other} is 1", parse.rulebook("field {one}: number").fields)
-    :choice_in_cell => _ = hall_of(choice, "card,x\n7,{other}")
-    :choice_in_list => _ = hall_of("x: any of y, {one}", "card,x\n7,y; {other}")
+    :choice_in_cell => _ = roster_of(rules_with(choice), "card,x\n7,{other}")
+    :choice_in_list => _ = roster_of(rules_with("x: any of y, {one}"), "card,x\n7,y; {other}")
     :choice_in_rule => _ = parse.rulebook("field {choice}\nfirst if x is {other}")
     :choice_as_start => _ = parse.rulebook("field {choice}\nby x rotating from --start", other)
     :job_in_request =>
       _ = jobs.read("need 1 {one}\nprefer {other} if card is 7", parse.rulebook(card).fields)
-    :repeated_heading => _ = hall_of("{one}: number", "card,{one},{other}\n7,1,2")
+    :repeated_heading => _ = roster_of(rules_with("{one}: number"), "card,{one},{other}\n7,1,2")
     :repeated_field => _ = parse.rulebook("field {one}: number\nfield {other}: number")
     :repeated_choice => _ = parse.rulebook("field {choice}, {other}")
     :repeated_job => _ = jobs.read("need 1 {one}\nneed 1 {other}", [])

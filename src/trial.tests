@@ -1,4 +1,5 @@
-// A slow model of handing out the jobs, in the ticket's own words. It tries every way there is.
+// A slow model of handing out the jobs, which follows "Who works" and "Which job" in README.md. It
+// tries every way there is.
 
 // Whether these workers can all be given places that they fit, one each, at the same time.
 fn can_all_work(turns: [Int], fits: [List<Int>], places: [Int]) -> Bool {
