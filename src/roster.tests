@@ -63,6 +63,19 @@ test "each field needs exactly one column" {
   expect roster_of(rules, headings).workers.is_empty()
 }
 
+test "of several mistakes, the kind that's looked for first is reported" {
+  (bad_csv, blank_ditto) = ("9,a\"b\"c,,", ",,,\"\n\"")
+  (short, ditto) = ("10,Lu", "11,Al,,\"\n12,Bo,,\"")
+  (bad_cell, repeat) = ("x,Ed,,", "7,Jo,,")
+
+  // The kinds in one stage are looked for together, from the top of the file down.
+  stages: List<List<Text>> = [[bad_csv, blank_ditto], [short, ditto], [bad_cell], [repeat]]
+  (upper_stage, lower_stage) = (each(0..stages.size), each(0..stages.size))
+  (upper, lower) = (each(stages[upper_stage]), each(stages[lower_stage]))
+  line = if upper_stage <= lower_stage { 3 } else { 3 + upper.lines().size }
+  expect complaint("{headings}7,Li,,\n{upper}\n{lower}\n").0 == line
+}
+
 test "ditto marks don't hide the worker between them" {
   expect complaint("card,name,hours,skills,gang\n6,Lu,,,night\n7,Li,,,\"\n8,Lin,,,\"\n")
     == (3, runs_on)
@@ -174,6 +187,17 @@ test "a cell with a line break is refused just if it begins with a comma or a li
 
 test "a row isn't ignored as blank if its quotes run on" {
   expect complaint("{headings}7,Li,,\n,,,\"\n\"\n") == (3, runs_on)
+}
+
+test "a blank row may have a line break, if its cell begins with an invisible character" {
+  expect complaint("{headings}7,Li,,\n\"\u{200b}\n\u{200b}\"\n") == (none, "accepted")
+}
+
+test "a header with no rows is refused if it goes on to a second line" {
+  top = headings.trim()
+  expect complaint("{top},\"full\nname\"\n") == (1, runs_on)
+  expect complaint("{top},\"full\nname\"\n7,Li,,,\n") == (none, "accepted")
+  expect complaint("{top},\"note\n\"\n") == (none, "accepted")
 }
 
 // What's kept of a roster, or else why it's refused.
