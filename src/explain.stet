@@ -1,9 +1,10 @@
 // Shows which rule decides between two workers, and the ties that led to it.
 import printf
 import unicode
-import ./fields { Mistake, stands_for }
+import ./fields { stands_for }
 import ./instructions { digits }
 import ./keys { key_of }
+import ./mistakes { Mistake }
 import ./order { Rule, Worker, decides }
 import ./roster { Roster, is_named }
 import ./wording

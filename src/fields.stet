@@ -2,6 +2,7 @@
 import text_search
 import time
 import unicode
+import ./mistakes { Mistake }
 import ./names { Name }
 import ./values { Number, Value, max_digits }
 
@@ -26,9 +27,6 @@ pub spec fn have_own_names(fields: [Field]) -> Bool {
     every i in 0..j { fields[i].name != fields[j].name }
   }
 }
-
-// Says what's wrong with a value or a line. The caller knows where that was.
-pub data Mistake { message: Text }
 
 // Drops the differences that shouldn't change anyone's turn: case, accents, spacing, invisible
 // characters, and whether a letter is stored whole or in pieces. `fold` alone would leave the

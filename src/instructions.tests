@@ -1,4 +1,5 @@
 import ./clerk { Clerk }
+import ./mistakes { Problem }
 import ./parse
 import ./samples { recipe_of }
 
@@ -48,7 +49,7 @@ test "the recipe's words hold where a character could affect its neighbor" {
 }
 
 test "a rule is refused if the recipe couldn't print it" {
-  expect steps_of("first if name is a\u{1}b") fails parse.Problem {
+  expect steps_of("first if name is a\u{1}b") fails Problem {
     message: "\"a\u{1}b\" has a control character, which the recipe can't print",
     ..,
   }

@@ -1,9 +1,10 @@
 // Reads a jobs file, which has one `need`, `skip` or `prefer` on each line. README.md has the
 // grammar.
-import ./fields { Field, Mistake }
+import ./fields { Field }
+import ./mistakes { Mistake, Problem }
 import ./names { Name }
 import ./order { Condition }
-import ./parse { Problem }
+import ./parse
 import ./tokens { Tokens }
 
 const max_count = 1_000_000
@@ -60,11 +61,9 @@ fn Sheet.add_line(
   edit self,
   edit prefers: List<Prefer>,
   number: Int,
-  text: Str,
+  edit line: Tokens,
   declared: [Field],
 ) {
-  var line = Tokens(text)
-  if line.is_at_end() { return }
   if line.eat("need") {
     count = parse_count(edit line)
     name = parse_name(edit line, @jobs)
@@ -85,17 +84,13 @@ fn Sheet.add_line(
   } else {
     fail line.expected("`need`, `skip if` or `prefer`")
   }
-
-  if not line.is_at_end() { fail line.expected("the end of the line") }
 }
 
 pub fn read(text: Str, declared: [Field]) -> Sheet {
   var sheet = Sheet {}, prefers = List<Prefer>()
-  for index, line in text.trim_prefix("\u{feff}").lines() {
-    sheet.add_line(edit prefers, index + 1, line, declared) catch mistake {
-      fail Problem { line: index + 1, message: mistake.message }
-    }
-  }
+  tokens.read_lines(text, (number, edit line) => {
+    sheet.add_line(edit prefers, number, edit line, declared)
+  })
 
   for prefer in prefers {
     job = find_job(sheet.jobs, prefer.name)

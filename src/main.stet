@@ -8,8 +8,9 @@ import ./fields { have_own_names }
 import ./instructions
 import ./jobs { Sheet }
 import ./listing
+import ./mistakes { Problem }
 import ./order { reads_only }
-import ./parse { Problem, Rulebook }
+import ./parse { Rulebook }
 import ./recipe { Recipe }
 import ./roster { Roster }
 import ./rotation

@@ -1,13 +1,11 @@
 // Reads a rules file, which has one field or one rule on each line. README.md has the grammar.
 import ./conditions { Comparison, among, comparing }
-import ./fields { Decimals, Field, Kind, Mistake, Presence, have_own_names }
+import ./fields { Decimals, Field, Kind, Presence, have_own_names }
+import ./mistakes { Mistake, Problem }
 import ./names { Name }
 import ./order { Condition, Ordering, Place, Rule, Sorting, reads_only }
 import ./tokens { Tokens }
 import ./values { Value, max_digits }
-
-// Why a file is refused. There's no line if the fault is in the file as a whole.
-pub data Problem { line: Int?, message: Text }
 
 type Parser {
   start: Text?,             // the value of --start
@@ -220,9 +218,7 @@ fn Parser.conditions(self, edit line: Tokens) -> List<Condition> {
   conditions
 }
 
-fn Parser.add_line(edit self, number: Int, text: Str) {
-  var line = Tokens(text)
-  if line.is_at_end() { return }
+fn Parser.add_line(edit self, number: Int, edit line: Tokens) {
   if line.eat("field") {
     @declared.push(@declaration(edit line))
   } else {
@@ -230,8 +226,6 @@ fn Parser.add_line(edit self, number: Int, text: Str) {
     ordering = @ordering(edit line)
     @rules.push(Rule { line: number, conditions, ordering })
   }
-
-  if not line.is_at_end() { fail line.expected("the end of the line") }
 }
 
 // `start_rule` is the position of the first rule that's `rotating from --start`.
@@ -244,11 +238,7 @@ pub fn rulebook(text: Str, start: Text? = none) -> Rulebook {
   }
 
   var parser = Parser { start }
-  for index, line in text.trim_prefix("\u{feff}").lines() {
-    parser.add_line(index + 1, line) catch mistake {
-      fail Problem { line: index + 1, message: mistake.message }
-    }
-  }
+  tokens.read_lines(text, (number, edit line) => parser.add_line(number, edit line))
 
   if start is not none and parser.start_rule is none {
     fail Problem {

@@ -2,11 +2,11 @@
 import csv
 import unicode
 import ./calls { all_differ }
-import ./fields { Field, Mistake, stands_for }
+import ./fields { Field, stands_for }
+import ./mistakes { Mistake, Problem }
 import ./names { Name }
 import ./order { Worker }
 import ./padding { is_padding }
-import ./parse { Problem }
 import ./recipe { Recipe }
 import ./values { Value }
 

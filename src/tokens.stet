@@ -1,7 +1,7 @@
-// Splits one line of a rules file into words, quoted texts and signs.
+// Splits the lines of a rules file or a jobs file into words, quoted texts and signs.
 import scan
 import unicode
-import ./fields { Mistake }
+import ./mistakes { Mistake, Problem }
 
 // A quoted text is never a keyword, so "missing" can be the name of a class.
 type Token = word(Text) | quoted(Text) | sign(Text)
@@ -121,6 +121,19 @@ fn is_reserved(word: Str) -> Bool {
 pub fn Tokens.next_value(edit self, wanted: Str) -> Text {
   if @remaining.first() is some(:word(next)) and is_reserved(next) { fail @expected(wanted) }
   @next_text(wanted)
+}
+
+// Passes on each line that has any tokens, with its number. `read` has to consume them all.
+pub fn read_lines(text: Str, read: fn(Int, edit Tokens) fails Mistake) {
+  for index, written in text.trim_prefix("\u{feff}").lines() {
+    {
+      var line = Tokens(written)
+      if not line.is_at_end() { read(index + 1, edit line) }
+      if not line.is_at_end() { fail line.expected("the end of the line") }
+    } catch mistake {
+      fail Problem { line: index + 1, message: mistake.message }
+    }
+  }
 }
 
 // Adds quotes to a name or a value that would be misread without them.

@@ -1,7 +1,8 @@
 // Puts rules and refusals into words. A rule is worded as it would be written in a rules file.
 import ./fields { Field }
+import ./mistakes { Problem }
 import ./order { Condition, Ordering, Rule, Sorting }
-import ./parse { Problem, Rulebook }
+import ./parse { Rulebook }
 import ./recipe { Refusal }
 import ./tokens { quote }
 import ./values { Value }
