@@ -1,10 +1,10 @@
 // Reads a jobs file, which has one `need`, `skip` or `prefer` on each line. README.md has the
 // grammar.
+import ./clauses { Scope, has_control_char }
 import ./fields { Field }
 import ./mistakes { Mistake, Problem }
 import ./names { Name }
 import ./order { Condition }
-import ./parse
 import ./tokens { Tokens }
 
 const max_count = 1_000_000
@@ -23,18 +23,6 @@ pub data Sheet { jobs: List<Job> = [], skips: List<Skip> = [], requests: List<Re
 // A `prefer` line as it's written. Its job may be further down the file.
 data Prefer { line: Int, name: Text, conditions: List<Condition> }
 
-// Reads what follows `if`.
-fn parse_conditions(edit line: Tokens, declared: [Field]) -> List<Condition> {
-  var conditions = List<Condition>()
-  loop {
-    name = line.next_text("a field's name")
-    field = parse.find_field(declared, name)
-      else fail Mistake { message: "no field in the rules is named {name}" }
-    conditions.push(parse.condition_on(field, edit line))
-    if not line.eat("and") { return conditions }
-  }
-}
-
 fn parse_count(edit line: Tokens) -> Count {
   text = line.next_text("a count of places")
   if text.parse_digits(10) is some(number) and Count.of(number) is some(count) { return count }
@@ -48,12 +36,8 @@ fn find_job(needed: [Job], name: Str) -> Int? {
 
 fn parse_name(edit line: Tokens, earlier: [Job]) -> Name {
   name = line.next_text("a job's name")
-  if name.char_list().any(char => char.is_unsafe_to_print()) {
-    fail Mistake { message: "{name} has a control character" }
-  }
-
+  if has_control_char(name) { fail Mistake { message: "{name} has a control character" } }
   if find_job(earlier, name) is not none { fail Mistake { message: "{name} is needed twice" } }
-
   Name(name)
 }
 
@@ -62,34 +46,30 @@ fn Sheet.add_line(
   edit prefers: List<Prefer>,
   number: Int,
   edit line: Tokens,
-  declared: [Field],
+  scope: Scope,
 ) {
   if line.eat("need") {
     count = parse_count(edit line)
     name = parse_name(edit line, @jobs)
-    conditions: List<Condition> = if line.eat("if") {
-      parse_conditions(edit line, declared)
-    } else {
-      []
-    }
-
+    conditions: List<Condition> = if line.eat("if") { scope.conditions(edit line) } else { [] }
     @jobs.push(Job { name, count, conditions })
   } else if line.eat("skip") {
     line.demand("if")
-    @skips.push(Skip { line: number, conditions: parse_conditions(edit line, declared) })
+    @skips.push(Skip { line: number, conditions: scope.conditions(edit line) })
   } else if line.eat("prefer") {
     name = line.next_text("a job's name")
     line.demand("if")
-    prefers.push(Prefer { line: number, name, conditions: parse_conditions(edit line, declared) })
+    prefers.push(Prefer { line: number, name, conditions: scope.conditions(edit line) })
   } else {
     fail line.expected("`need`, `skip if` or `prefer`")
   }
 }
 
 pub fn read(text: Str, declared: [Field]) -> Sheet {
+  scope = Scope { declared, place: "in the rules" }
   var sheet = Sheet {}, prefers = List<Prefer>()
   tokens.read_lines(text, (number, edit line) => {
-    sheet.add_line(edit prefers, number, edit line, declared)
+    sheet.add_line(edit prefers, number, edit line, scope)
   })
 
   for prefer in prefers {

@@ -1,5 +1,5 @@
 // Reads a rules file, which has one field or one rule on each line. README.md has the grammar.
-import ./conditions { Comparison, among, comparing }
+import ./clauses { Scope, demand_optional, demand_printable, find_field, read_value }
 import ./fields { Decimals, Field, Kind, Presence, have_own_names }
 import ./mistakes { Mistake, Problem }
 import ./names { Name }
@@ -15,18 +15,6 @@ type Parser {
 }
   claim have_own_names(@declared)
   claim every rule in @rules { reads_only(rule, @declared) }
-
-fn demand_printable(text: Str) {
-  if text.char_list().any(char => char.is_unsafe_to_print()) {
-    fail Mistake { message: "{text} has a control character, which the recipe can't print" }
-  }
-}
-
-fn read_value(field: Field, text: Str) -> Value {
-  value = field.read(text)
-  demand_printable(field.show(value))
-  value
-}
 
 fn parse_choices(edit line: Tokens) -> List<Name> {
   line.demand("of")
@@ -75,9 +63,7 @@ fn parse_place(edit line: Tokens) -> Place? {
   if line.eat("first") { :first } else if line.eat("last") { :last } else { none }
 }
 
-pub fn find_field(declared: [Field], name: Str) -> Field? {
-  declared.first_where(field => names.are_same(field.name, name))
-}
+fn Parser.scope(self) -> Scope { Scope { declared: @declared, place: "above this line" } }
 
 fn Parser.declaration(self, edit line: Tokens) -> Field {
   claim if succeeds {
@@ -102,68 +88,6 @@ fn Parser.declaration(self, edit line: Tokens) -> Field {
   Field { name, kind, presence }
 }
 
-fn Parser.field(self, edit line: Tokens) -> Field {
-  name = line.next_text("a field's name")
-  find_field(@declared, name)
-    else fail Mistake { message: "no field above this line is named {name}" }
-}
-
-fn demand_optional(field: Field) {
-  if field.presence is not :optional {
-    fail Mistake { message: "{field.name} can't be missing, since it isn't declared optional" }
-  }
-}
-
-// Reads what follows `is`.
-fn parse_alternatives(edit line: Tokens, field: Field) -> Condition {
-  claim if succeeds { result.field == field }
-
-  is_negated = line.eat("not")
-  var listed = List<Value>(), or_missing = false
-  loop {
-    if line.eat("missing") {
-      demand_optional(field)
-      or_missing = true
-    } else {
-      listed.push(read_value(field, line.next_value("a value")))
-    }
-
-    if not line.eat("or") { return among(field, listed, or_missing, is_negated) }
-  }
-}
-
-// Reads what follows the field's name in a condition.
-pub fn condition_on(field: Field, edit line: Tokens) -> Condition {
-  claim if succeeds { result.field == field }
-
-  if field.kind is :any_of(_) {
-    is_negated = line.eat("lacks")
-    if not is_negated and not line.eat("has") { fail line.expected("`has` or `lacks`") }
-    return Condition {
-      field,
-      test: :has(read_value(field, line.next_value("a value"))),
-      is_negated,
-    }
-  }
-
-  if line.eat("is") { return parse_alternatives(edit line, field) }
-
-  for comparison in Comparison.all {
-    if line.eat(comparison.sign) {
-      return comparing(field, comparison, read_value(field, line.next_value("a value")))
-    }
-  }
-
-  fail line.expected("`is`, `is not`, `<`, `<=`, `>` or `>=`")
-}
-
-fn Parser.condition(self, edit line: Tokens) -> Condition {
-  claim if succeeds { @declared.has(result.field) }
-
-  field = @field(edit line)
-  condition_on(field, edit line)
-}
-
 fn Parser.rotation_start(edit self, edit line: Tokens, field: Field) -> Value {
   line.demand("from")
   if not line.eat("--start") {
@@ -176,7 +100,7 @@ fn Parser.rotation_start(edit self, edit line: Tokens, field: Field) -> Value {
 }
 
 fn Parser.sorting(edit self, edit line: Tokens) -> Sorting {
-  field = @field(edit line)
+  field = @scope().field(edit line)
   if field.kind is :any_of(_) {
     fail Mistake { message: "a list has no order. Write `first if {field.name} has ...`" }
   }
@@ -203,17 +127,16 @@ fn Parser.ordering(edit self, edit line: Tokens) -> Ordering {
   if line.eat("by") { return :by(@sorting(edit line)) }
   place = parse_place(edit line) else fail line.expected("a rule: `by`, `first if` or `last if`")
   line.demand("if")
-  :put(place, @condition(edit line))
+  :put(place, @scope().condition(edit line))
 }
 
-fn Parser.conditions(self, edit line: Tokens) -> List<Condition> {
+fn Parser.when_clause(self, edit line: Tokens) -> List<Condition> {
   claim if succeeds {
     every condition in result { @declared.has(condition.field) }
   }
 
   if not line.eat("when") { return [] }
-  var conditions: List<Condition> = [@condition(edit line)]
-  while line.eat("and") { conditions.push(@condition(edit line)) }
+  conditions = @scope().conditions(edit line)
   line.demand(":")
   conditions
 }
@@ -222,7 +145,7 @@ fn Parser.add_line(edit self, number: Int, edit line: Tokens) {
   if line.eat("field") {
     @declared.push(@declaration(edit line))
   } else {
-    conditions = @conditions(edit line)
+    conditions = @when_clause(edit line)
     ordering = @ordering(edit line)
     @rules.push(Rule { line: number, conditions, ordering })
   }
