@@ -1,20 +1,17 @@
 // Reads a roster: a CSV file with a header, and a row for each worker.
-import csv
 import unicode
 import ./calls { all_differ }
+import ./csv_rows { Row, is_whole_file }
 import ./fields { Field, stands_for }
 import ./mistakes { Mistake, Problem }
 import ./names { Name }
 import ./order { Worker }
-import ./padding { is_padding }
+import ./padding
 import ./recipe { Recipe }
 import ./values { Value }
 
 // The keyed roster replaces any column that has this heading.
 pub const key_heading = "dispatch_key"
-
-// A row as it was written, including the columns that the rules don't declare.
-pub data Row { line: Int, cells: List<Text> }
 
 pub type Roster {
   pub readonly compiled: Recipe,
@@ -146,104 +143,6 @@ fn read_worker(columns: [Column], cells: [Text]) -> Worker {
   worker
 }
 
-spec fn is_filled(record: [List<u8>]) -> Bool {
-  any cell in record {
-    any code in utf8_chars(cell) { not is_blank_char(code) }
-  }
-}
-
-spec fn filled_records(text: [u8]) -> List<List<List<u8>>> {
-  csv.table_of(text, ',').filter(record => is_filled(record))
-}
-
-pub spec fn are_cells_of(cells: [Text], record: [List<u8>]) -> Bool {
-  cells.size == record.size and every at in 0..cells.size { cells[at].bytes == record[at] }
-}
-
-// Of the file's records that aren't blank, the header is the first and the rows are all the others.
-pub spec fn is_whole_file(header: [Text], rows: [Row], text: [u8]) -> Bool {
-  records = filled_records(csv.without_bom(text, true))
-  if records.size == 0 { return header.size == 0 and rows.size == 0 }
-  are_cells_of(header, records[0])
-    and rows.size == records.size - 1
-    and every at in 0..rows.size { are_cells_of(rows[at].cells, records[at + 1]) }
-}
-
-// A ditto mark is alone in its cell, so what it seems to quote begins with the end of that cell.
-fn follows_ditto_mark(cell: Str) -> Bool {
-  if not (cell.has('\n') or cell.has('\r')) { return false }
-  unicode.trim_where(cell, is_padding).get(0) is some(',' | '\n' | '\r')
-}
-
-fn runaway_quote(line: Int) -> Problem {
-  Problem {
-    line,
-    message: "a quote runs on into what looks like another row. Remove the quote or the line break",
-  }
-}
-
-fn read_filled_rows(text: Str) -> List<Row> {
-  spec filled = filled_records(csv.without_bom(text.bytes, true))
-  claim if succeeds {
-    result.size == filled.size
-      and every at in 0..result.size { are_cells_of(result[at].cells, filled[at]) }
-  }
-
-  var reader = csv.reader(text, ','), rows = List<Row>()
-  while reader.next() {
-    invariant rows.size <= filled.size and filled[rows.size..] == filled_records(reader.remaining())
-    invariant every at in 0..rows.size { are_cells_of(rows[at].cells, filled[at]) }
-    invariant reader.separator_byte() == ',' and not reader.is_exact()
-
-    // A spreadsheet saves a blank row as a line of commas.
-    if not reader.row.all(cell => cell.is_blank()) {
-      rows.push(Row { line: reader.line, cells: reader.row })
-    } else if reader.row.any(cell => follows_ditto_mark(cell)) {
-      fail runaway_quote(reader.line)
-    }
-  }
-
-  rows
-}
-
-// CSV takes all that's between two stray quotes, such as ditto marks, for one cell, and so joins
-// their rows into one. Unlike a note of several lines, that begins where a cell would end, or has a
-// whole row's commas on each line.
-fn demand_single_row(row: Row, width: Size) {
-  if row.cells.any(cell => follows_ditto_mark(cell)) { fail runaway_quote(row.line) }
-  if not row.cells.any(cell => cell.has('\n')) { return }
-  if row.cells.join(",").lines().count(typed => typed.count(",") >= width - 1) > 1 {
-    fail runaway_quote(row.line)
-  }
-}
-
-fn read_table(text: Str) -> (Row, List<Row>) {
-  claim if succeeds { is_whole_file(result.0.cells, result.1, text.bytes) }
-  claim if succeeds {
-    every row in result.1 { row.cells.size == result.0.cells.size }
-  }
-
-  var rows = read_filled_rows(text) catch csv.ParseError(e) {
-    fail Problem { line: e.line, message: "{e.kind.message()}" }
-  }
-
-  if rows.is_empty() { return (Row { line: 1, cells: [] }, []) }
-  header = rows.remove(0)
-  width = header.cells.size
-
-  // A header that has taken in every row may be wider than any of them.
-  demand_single_row(header, if rows.is_empty() { 1 } else { width })
-  for row in rows {
-    if row.cells.size != width {
-      fail Problem { line: row.line, message: "{csv.ErrorKind.wrong_cell_count.message()}" }
-    }
-
-    demand_single_row(row, width)
-  }
-
-  (header, rows)
-}
-
 fn demand_unique(field: Field, workers: [Worker], rows: [Row]) {
   claim succeeds == all_differ(workers, field)
 
@@ -268,7 +167,7 @@ pub fn read(text: Str, take compiled: Recipe) -> Roster {
     }
   }
 
-  (top, rows) = read_table(padding.drop_around_quotes(text))
+  (top, rows) = csv_rows.read(text)
   header = top.cells
   columns = compiled.fields.map(field => find_column(header, top.line, field))
   workers = rows.map(row => read_worker(columns, row.cells) catch mistake {
