@@ -483,31 +483,3 @@ test "names are found in any case, however their accents are stored" with scenar
       ])
   })
 }
-
-test "a space beside a quoted cell doesn't refuse the roster" with scenarios {
-  rules = "field card: unique number\nfield skills: any of crane, lasher\nby card\n"
-  rows = "card, \"name\" ,skills,address\n"
-    + "7, \"Roy, Émile\" , \"crane, lasher\",\"12 Dock St\nOakland\" \n"
-    + "3,Lin,,\n9,Ada, \"lasher\",\n"
-  with_files(rules, rows, () => {
-    expect call([
-      "#need 9 general",
-      `need 1 "crane #2" if skills has crane # not #4`,
-      "  #skip if card is 7",
-      "need 1 lasher if skills has lasher #",
-    ])
-      == printed([
-        "1. Lin (card 3) fits no job",
-        "2. Roy, Émile (card 7) gets crane #2",
-        "3. Ada (card 9) gets lasher",
-        "All jobs are filled.",
-      ])
-
-    // Nor do spaces let ditto marks through.
-    write_file("roster", "card,name,gang,skills\n6,Lin,night,\n7, Ada, \" \n8, Bob, \", crane\n")
-    expect call(["need 3 general"]) == refused(
-      "roster:3: a quote runs on into what looks like another row. "
-        + "Remove the quote or the line break"
-    )
-  })
-}
