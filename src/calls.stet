@@ -1,40 +1,13 @@
 // Lines workers up by their keys.
-import ./fields { Field }
 import ./keys { key_of }
 import ./order { Worker, goes_before }
 import ./recipe { Recipe }
-import ./values { Value }
+import ./uniqueness { all_differ }
 
 part proofs/calls
 
 // `row` is the worker's position in the roster.
 pub data Call { row: Int, key: Text }
-
-// Two rows have the same value in a unique field.
-pub data Repeat { first_row: Int, second_row: Int }
-
-pub spec fn all_differ(workers: [Worker], field: Field) -> Bool {
-  every j in 0..workers.size {
-    every i in 0..j { workers[i].value(field) != workers[j].value(field) }
-  }
-}
-
-pub fn find_repeat(workers: [Worker], field: Field) -> Repeat? {
-  claim (result is none) == all_differ(workers, field)
-
-  var seen = Map<Value?, Int>()
-  for row, worker in workers {
-    invariant all_differ(workers[..row], field)
-    invariant every i in 0..row { seen.has(workers[i].value(field)) }
-    invariant every known, i in seen { 0 <= i < row and workers[i].value(field) == known }
-
-    value = worker.value(field)
-    if seen.get(value) is some(first_row) { return Repeat { first_row, second_row: row } }
-    seen[value] = row
-  }
-
-  none
-}
 
 pub fn line_up(compiled: Recipe, workers: [Worker]) -> List<Call> {
   proved require all_differ(workers, compiled.id_field)

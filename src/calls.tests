@@ -14,9 +14,3 @@ test "workers are called from the most negative number up, and a missing one las
   expect line_up(compiled, workers).map(call => call.row) == [4, 3, 2, 1, 5, 0]
   expect line_up(compiled, []).is_empty()
 }
-
-test "a repeat names both rows" {
-  workers = [worker_with(1), worker_with(2), worker_with(3), worker_with(2, 8)]
-  expect find_repeat(workers, card) == Repeat { first_row: 1, second_row: 3 }
-  expect find_repeat(workers[..3], card) is none
-}

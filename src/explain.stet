@@ -2,11 +2,12 @@
 import printf
 import unicode
 import ./fields { stands_for }
+import ./headers { is_named }
 import ./instructions { digits }
 import ./keys { key_of }
 import ./mistakes { Mistake }
 import ./order { Rule, Worker, decides }
-import ./roster { Roster, is_named }
+import ./roster { Roster }
 import ./wording
 
 spec fn is_known_as(hall: Roster, row: Int, id: Str) -> Bool {

@@ -2,7 +2,8 @@
 import csv
 import unicode
 import ./calls
-import ./roster { Roster, is_named, key_heading }
+import ./headers { is_named, key_heading }
+import ./roster { Roster }
 
 spec fn kept_positions(header: [Text]) -> [Int] {
   range_list(0, header.size)
