@@ -9,7 +9,7 @@ import ./rotation { Rotation }
 
 fn outcome_words(outcome: Outcome, needed: [Job]) -> Text {
   match outcome {
-    :gets(job) => "gets {needed[job].name.written}"
+    :gets(job) => "gets {needed[job].name}"
     :skipped(line) => "is skipped by line {line}"
     :fits_no_job => "fits no job"
     :waits => "waits"
@@ -35,9 +35,7 @@ fn unfilled_lines(needed: [Job], turns: [Turn]) -> Text {
 
   var lines = ""
   for at, job in needed {
-    if places_left[at] > 0 {
-      lines.add("Unfilled: {places_left[at]} {job.name.written}\n")
-    }
+    if places_left[at] > 0 { lines.add("Unfilled: {places_left[at]} {job.name}\n") }
   }
 
   if lines.is_empty() { "All jobs are filled.\n" } else { lines }

@@ -75,13 +75,11 @@ fn condition_on(field: Field, edit line: Tokens) -> Condition {
   fail line.expected("`is`, `is not`, `<`, `<=`, `>` or `>=`")
 }
 
-pub fn find_field(declared: [Field], name: Str) -> Field? {
-  declared.first_where(field => names.are_same(field.name, name))
-}
-
 pub fn Scope.field(self, edit line: Tokens) -> Field {
-  name = line.next_text("a field's name")
-  find_field(@declared, name) else fail Mistake { message: "no field {@place} is named {name}" }
+  name = line.next_name("a field's name")
+  at = names.find(@declared, name)
+    else fail Mistake { message: "no field {@place} is named {name}" }
+  @declared[at]
 }
 
 pub fn Scope.condition(self, edit line: Tokens) -> Condition {

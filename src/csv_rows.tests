@@ -64,7 +64,7 @@ test "a space beside a quoted cell doesn't refuse the roster" with scenarios {
 // What's kept of a roster, or else why it's refused.
 fn reading_of(text: Str) -> (List<Text>, List<Row>, Problem?) {
   hall = roster_of(rules, text) catch problem { return ([], [], problem) }
-  (hall.header, hall.rows, none)
+  (hall.header.cells, hall.rows, none)
 }
 
 fn random_spaces(edit rng: random.Rng) -> Text {

@@ -2,13 +2,15 @@
 import printf
 import unicode
 import ./fields { stands_for }
-import ./headers { is_named }
 import ./instructions { digits }
 import ./keys { key_of }
 import ./mistakes { Mistake }
+import ./names { Name }
 import ./order { Rule, Worker, decides }
 import ./roster { Roster }
 import ./wording
+
+const name_heading = Name("name")
 
 spec fn is_known_as(hall: Roster, row: Int, id: Str) -> Bool {
   field = hall.compiled.id_field
@@ -28,8 +30,8 @@ fn find_row(hall: Roster, id: Str) -> Int {
     else fail Mistake { message: "nobody on the roster has {field.name} {id}" }
 }
 
-pub fn cell_under(hall: Roster, row: Int, name: Str) -> Text? {
-  position = try hall.column_named(name)
+pub fn cell_under(hall: Roster, row: Int, name: Name) -> Text? {
+  position = try hall.header.find(name)
   cell = unicode.trim(hall.rows[row].cells[position])
   if cell.is_empty() { none } else { cell }
 }
@@ -41,8 +43,8 @@ fn short_label(hall: Roster, row: Int) -> Text {
 }
 
 pub fn full_label(hall: Roster, row: Int) -> Text {
-  name = cell_under(hall, row, "name") else return short_label(hall, row)
-  if is_named(hall.compiled.id_field.name, "name") { return name }
+  name = cell_under(hall, row, name_heading) else return short_label(hall, row)
+  if hall.compiled.id_field.name.is_same_as(name_heading) { return name }
   "{name} ({short_label(hall, row)})"
 }
 

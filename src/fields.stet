@@ -3,7 +3,7 @@ import text_search
 import time
 import unicode
 import ./mistakes { Mistake }
-import ./names { Name }
+import ./names { Name, Named }
 import ./values { Number, Value, max_digits }
 
 part proofs/fields
@@ -20,11 +20,15 @@ pub type Kind =
 // A unique field is required too.
 pub type Presence = required | optional | unique
 
-pub data Field { name: Text, kind: Kind, presence: Presence = :required }
+pub data Field { name: Name, kind: Kind, presence: Presence = :required }
+
+pub Field is Named {
+  fn own_name(self) -> read Name { @name }
+}
 
 pub spec fn have_own_names(fields: [Field]) -> Bool {
   every j in 0..fields.size {
-    every i in 0..j { fields[i].name != fields[j].name }
+    every i in 0..j { not fields[i].name.is_same_as(fields[j].name) }
   }
 }
 
@@ -150,7 +154,7 @@ fn Kind.read(self, text: Str) -> Value? {
       if normalized.is_empty() { none } else { :text(normalized) }
     }
     :one_of(choices) | :any_of(choices) => {
-      position = try names.find(choices, text)
+      position = try names.find(choices, Name(text))
       :number(position + 1)
     }
   }

@@ -1,4 +1,4 @@
-fn field_of(take kind: Kind) -> Field { Field { name: "x", kind } }
+fn field_of(take kind: Kind) -> Field { Field { name: Name("x"), kind } }
 
 test "a number is read exactly" {
   expect read_number(each("12.5", "+12.50", "012.5000"), 2) == 1250

@@ -19,9 +19,7 @@ fn choice_codes(choices: [Name], is_descending: Bool) -> Text {
   var codes = List<Text>()
   for position, choice in choices {
     code = groups.encode(:number(position + 1))
-    codes.push(
-      "{digits(if is_descending { groups.flip(code) } else { code })} for {choice.written}"
-    )
+    codes.push("{digits(if is_descending { groups.flip(code) } else { code })} for {choice}")
   }
 
   codes.join(", ")

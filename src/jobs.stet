@@ -3,7 +3,7 @@
 import ./clauses { Scope, has_control_char }
 import ./fields { Field }
 import ./mistakes { Mistake, Problem }
-import ./names { Name }
+import ./names { Name, Named }
 import ./order { Condition }
 import ./tokens { Tokens }
 
@@ -12,6 +12,11 @@ const max_count = 1_000_000
 pub type Count = Int where 0 <= it <= max_count
 
 pub data Job { name: Name, count: Count, conditions: List<Condition> = [] }
+
+pub Job is Named {
+  fn own_name(self) -> read Name { @name }
+}
+
 pub data Skip { line: Int, conditions: List<Condition> }
 
 // Whoever meets the conditions asks for the job, which is a position among the sheet's jobs.
@@ -21,7 +26,7 @@ pub data Request { job: Int, conditions: List<Condition> }
 pub data Sheet { jobs: List<Job> = [], skips: List<Skip> = [], requests: List<Request> = [] }
 
 // A `prefer` line as it's written. Its job may be further down the file.
-data Prefer { line: Int, name: Text, conditions: List<Condition> }
+data Prefer { line: Int, name: Name, conditions: List<Condition> }
 
 fn parse_count(edit line: Tokens) -> Count {
   text = line.next_text("a count of places")
@@ -29,16 +34,11 @@ fn parse_count(edit line: Tokens) -> Count {
   fail Mistake { message: "a job can have 0 to {max_count} places, not {text}" }
 }
 
-fn find_job(needed: [Job], name: Str) -> Int? {
-  wanted = Name(name)
-  needed.find_where(job => job.name.is_same_as(wanted))
-}
-
 fn parse_name(edit line: Tokens, earlier: [Job]) -> Name {
-  name = line.next_text("a job's name")
-  if has_control_char(name) { fail Mistake { message: "{name} has a control character" } }
-  if find_job(earlier, name) is not none { fail Mistake { message: "{name} is needed twice" } }
-  Name(name)
+  name = line.next_name("a job's name")
+  if has_control_char(name.written) { fail Mistake { message: "{name} has a control character" } }
+  if names.find(earlier, name) is not none { fail Mistake { message: "{name} is needed twice" } }
+  name
 }
 
 fn Sheet.add_line(
@@ -57,7 +57,7 @@ fn Sheet.add_line(
     line.demand("if")
     @skips.push(Skip { line: number, conditions: scope.conditions(edit line) })
   } else if line.eat("prefer") {
-    name = line.next_text("a job's name")
+    name = line.next_name("a job's name")
     line.demand("if")
     prefers.push(Prefer { line: number, name, conditions: scope.conditions(edit line) })
   } else {
@@ -73,7 +73,7 @@ pub fn read(text: Str, declared: [Field]) -> Sheet {
   })
 
   for prefer in prefers {
-    job = find_job(sheet.jobs, prefer.name)
+    job = names.find(sheet.jobs, prefer.name)
       else fail Problem { line: prefer.line, message: "no job in this file is named {prefer.name}" }
     sheet.requests.push(Request { job, conditions: prefer.conditions })
   }

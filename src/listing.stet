@@ -2,7 +2,7 @@
 import csv
 import unicode
 import ./calls
-import ./headers { is_named, key_heading }
+import ./headers { Header, is_named, key_heading }
 import ./roster { Roster }
 
 spec fn kept_positions(header: [Text]) -> [Int] {
@@ -16,13 +16,13 @@ spec fn cells_at(cells: [Text], columns: [Int]) -> [Text] {
 
 // What's printed of the header, or of a row.
 spec fn shown(hall: Roster, cells: [Text]) -> [Text] {
-  cells_at(cells, kept_positions(hall.header))
+  cells_at(cells, kept_positions(hall.header.cells))
 }
 
 // Leaving out old keys never loses a column that the rules declare.
 pub proof fn every_field_is_shown(hall: Roster) {
   claim every field in hall.compiled.fields {
-    any at in kept_positions(hall.header) { is_named(hall.header[at], field.name) }
+    any at in kept_positions(hall.header.cells) { is_named(hall.header.cells[at], field.name) }
   }
 }
 
@@ -31,12 +31,12 @@ spec fn csv_line(first: Text, rest: [Text]) -> [u8] {
 }
 
 // Leaves out the keys of an earlier run, so that nobody can sort by yesterday's.
-fn kept_columns(header: [Text]) -> List<Int> {
-  claim result == kept_positions(header)
+fn kept_columns(header: Header) -> List<Int> {
+  claim result == kept_positions(header.cells)
 
   var kept = List<Int>()
-  for position, heading in header {
-    if not is_named(heading, key_heading) { kept.push(position) }
+  for position in 0..header.cells.size {
+    if not header.holds_keys_at(position) { kept.push(position) }
   }
 
   kept
@@ -57,7 +57,9 @@ fn table_lines(hall: Roster) -> List<List<Text>> {
   }
 
   columns = kept_columns(hall.header)
-  var lines: List<List<Text>> = [["turn"] + pick(hall.header, columns) + [key_heading]]
+  var lines: List<List<Text>> = [
+    ["turn"] + pick(hall.header.cells, columns) + [key_heading.written],
+  ]
   for index, call in calls.line_up(hall.compiled, hall.workers) {
     lines.push(["{index + 1}"] + pick(hall.rows[call.row].cells, columns) + [call.key])
   }
@@ -73,13 +75,13 @@ pub fn as_csv(hall: Roster) -> Text {
   // Each call has a line, with its key and the row that the key was made from.
   claim if calls.line_up(hall.compiled, hall.workers) returns called {
     result.bytes
-      == csv_line(key_heading, shown(hall, hall.header))
+      == csv_line(key_heading.written, shown(hall, hall.header.cells))
         + called.flat_map(call => csv_line(call.key, shown(hall, hall.rows[call.row].cells)))
   }
 
   columns = kept_columns(hall.header)
   var writer = csv.Writer.for_programs(',', line_ending: :lf)
-  writer.write_row([key_heading] + pick(hall.header, columns))
+  writer.write_row([key_heading.written] + pick(hall.header.cells, columns))
   for call in calls.line_up(hall.compiled, hall.workers) {
     writer.write_row([call.key] + pick(hall.rows[call.row].cells, columns))
   }

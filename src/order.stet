@@ -3,13 +3,13 @@
 import ./fields { Field }
 import ./values { Value, is_lower }
 
-// Both maps go by the field's name. A missing value has no entry.
+// Both maps go by the field's caseless name. A missing value has no entry.
 pub data Worker {
   values: Map<Text, Value> = Map(),
   lists: Map<Text, List<Value>> = Map(),  // for `any of` fields
 }
 
-pub fn Worker.value(self, field: Field) -> Value? { @values.get(field.name) }
+pub fn Worker.value(self, field: Field) -> Value? { @values.get(field.name.caseless) }
 
 pub type Test =
   | among(List<Value?>)
@@ -51,7 +51,7 @@ fn Worker.passes(self, field: Field, test: Test) -> Bool {
       value = @value(field) else return or_missing
       value.is_below(limit) or (or_equal and value == limit)
     }
-    :has(item) => @lists.get(field.name) is some(items) and items.has(item)
+    :has(item) => @lists.get(field.name.caseless) is some(items) and items.has(item)
   }
 }
 
@@ -69,8 +69,8 @@ pub fn Rule.applies_to(self, worker: Worker) -> Bool {
 
 // What a condition means. It mustn't call `meets`, or a slip there would change the order too.
 pub spec fn holds(condition: Condition, worker: Worker) -> Bool {
-  value = worker.values.get(condition.field.name)
-  list = worker.lists.get(condition.field.name)
+  value = worker.values.get(condition.field.name.caseless)
+  list = worker.lists.get(condition.field.name.caseless)
   match (condition.test, condition.is_negated) {
     (:among(wanted), false) => any each in wanted { value == each }
     (:among(unwanted), true) => every each in unwanted { value != each }

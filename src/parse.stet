@@ -1,5 +1,5 @@
 // Reads a rules file, which has one field or one rule on each line. README.md has the grammar.
-import ./clauses { Scope, demand_optional, demand_printable, find_field, read_value }
+import ./clauses { Scope, demand_optional, demand_printable, read_value }
 import ./fields { Decimals, Field, Kind, Presence, have_own_names }
 import ./mistakes { Mistake, Problem }
 import ./names { Name }
@@ -20,17 +20,17 @@ fn parse_choices(edit line: Tokens) -> List<Name> {
   line.demand("of")
   var choices = List<Name>()
   loop {
-    choice = line.next_text("a choice")
-    demand_printable(choice)
+    choice = line.next_name("a choice")
+    demand_printable(choice.written)
     if names.find(choices, choice) is not none {
       fail Mistake { message: "{choice} is listed twice" }
     }
 
-    if choice.has(';') or choice.has(',') {
+    if choice.written.has(';') or choice.written.has(',') {
       fail Mistake { message: "a choice can't have `;` or `,` in it, as \"{choice}\" does" }
     }
 
-    choices.push(Name(choice))
+    choices.push(choice)
     if not line.eat(",") { return choices }
   }
 }
@@ -67,12 +67,12 @@ fn Parser.scope(self) -> Scope { Scope { declared: @declared, place: "above this
 
 fn Parser.declaration(self, edit line: Tokens) -> Field {
   claim if succeeds {
-    every field in @declared { field.name != result.name }
+    every field in @declared { not field.name.is_same_as(result.name) }
   }
 
-  name = line.next_text("a field's name")
-  demand_printable(name)
-  if find_field(@declared, name) is not none {
+  name = line.next_name("a field's name")
+  demand_printable(name.written)
+  if names.find(@declared, name) is not none {
     fail Mistake { message: "{name} is declared twice" }
   }
 

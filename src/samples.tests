@@ -8,9 +8,9 @@ import ./roster { Roster }
 import ./values { Number }
 import ./wording
 
-pub const card = Field { name: "card", kind: :number(0), presence: :unique }
-pub const hours = Field { name: "hours", kind: :number(0), presence: :optional }
-pub const skills = Field { name: "skills", kind: :any_of([Name("crane"), Name("winch")]) }
+pub const card = Field { name: Name("card"), kind: :number(0), presence: :unique }
+pub const hours = Field { name: Name("hours"), kind: :number(0), presence: :optional }
+pub const skills = Field { name: Name("skills"), kind: :any_of([Name("crane"), Name("winch")]) }
 
 pub const has_crane = Condition { field: skills, test: :has(:number(1)) }
 pub const under_forty = Condition { field: hours, test: :under(:number(40), false, false) }

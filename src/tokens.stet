@@ -2,6 +2,7 @@
 import scan
 import unicode
 import ./mistakes { Mistake, Problem }
+import ./names { Name }
 
 // A quoted text is never a keyword, so "missing" can be the name of a class.
 type Token = word(Text) | quoted(Text) | sign(Text)
@@ -112,6 +113,8 @@ pub fn Tokens.next_text(edit self, wanted: Str) -> Text {
   _ = @remaining.pop_front()
   text
 }
+
+pub fn Tokens.next_name(edit self, wanted: Str) -> Name { Name(@next_text(wanted)) }
 
 // A text field would accept any word, so these count as values only in quotes.
 fn is_reserved(word: Str) -> Bool {

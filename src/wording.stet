@@ -34,13 +34,13 @@ pub fn of_condition(condition: Condition) -> Text {
     :has(item) => "{if condition.is_negated { "lacks" } else { "has" }} {literal(field, item)}"
   }
 
-  "{quote(field.name)} {test}"
+  "{quote(field.name.written)} {test}"
 }
 
 pub fn of_conditions(conditions: [Condition]) -> Text { conditions.map(of_condition).join(" and ") }
 
 fn of_sorting(sorting: Sorting) -> Text {
-  var text = "by {quote(sorting.field.name)}"
+  var text = "by {quote(sorting.field.name.written)}"
   if sorting.is_descending { text += " descending" }
   if sorting.start is some(start) { text += " rotating from {literal(sorting.field, start)}" }
   if sorting.field.presence is :optional { text += ", missing {sorting.missing.name}" }
@@ -65,7 +65,7 @@ fn advice_on_ties(book: Rulebook) -> Text {
   }
 
   match book.fields.first_where(field => field.presence is :unique) {
-    some(field) => "Add `by {quote(field.name)}` as the last rule, with no `when`"
+    some(field) => "Add `by {quote(field.name.written)}` as the last rule, with no `when`"
     none => "Declare one, as in `field card: unique number`, and end with `by card`"
   }
 }

@@ -24,7 +24,7 @@ spec fn is_list_of(items: [Value], field: Field, cell: Str) -> Bool {
 spec fn has_cell(worker: Worker, field: Field, cell: Str) -> Bool {
   opaque  // or the proof of `roster.read` gets lost in its cases
   if field.kind is :any_of(_) {
-    return worker.lists.get(field.name) is some(items) and is_list_of(items, field, cell)
+    return worker.lists.get(field.name.caseless) is some(items) and is_list_of(items, field, cell)
   }
 
   match worker.value(field) {
@@ -63,7 +63,7 @@ spec fn has_cells(worker: Worker, columns: [Column], cells: [Text]) -> Bool {
 
 pub fn read_worker(columns: [Column], cells: [Text]) -> Worker {
   proved require every j in 0..columns.size {
-    every i in 0..j { columns[i].field.name != columns[j].field.name }
+    every i in 0..j { not columns[i].field.name.is_same_as(columns[j].field.name) }
   }
 
   claim if succeeds { has_cells(result, columns, cells) }
@@ -76,9 +76,9 @@ pub fn read_worker(columns: [Column], cells: [Text]) -> Worker {
     field = column.field
     cell = unicode.trim(cells[column.position])
     if field.kind is :any_of(_) {
-      worker.lists[field.name] = read_list(field, cell)
+      worker.lists[field.name.caseless] = read_list(field, cell)
     } else if not cell.is_empty() {
-      worker.values[field.name] = field.read(cell)
+      worker.values[field.name.caseless] = field.read(cell)
     } else if field.presence is not :optional {
       fail Mistake { message: "{field.name} is empty, but isn't declared optional" }
     }
