@@ -1,9 +1,9 @@
 // Prints the day's call: who gets which job, what's left unfilled, and tomorrow's start.
 import printf
 import unicode
-import ./explain
 import ./hiring { Outcome, Turn }
 import ./jobs { Job, Sheet }
+import ./labels { full_label }
 import ./roster { Roster }
 import ./rotation { Rotation }
 
@@ -20,7 +20,7 @@ fn turn_lines(hall: Roster, needed: [Job], turns: [Turn]) -> Text {
   last = turns.find_last_where(turn => turn.outcome is :gets(_)) else return ""
   var lines = ""
   for at, turn in turns[..last + 1] {
-    label = printf.replace_control_chars(explain.full_label(hall, turn.row))
+    label = printf.replace_control_chars(full_label(hall, turn.row))
     lines.add("{at + 1}. {label} {outcome_words(turn.outcome, needed)}\n")
   }
 

@@ -4,13 +4,11 @@ import unicode
 import ./fields { stands_for }
 import ./instructions { digits }
 import ./keys { key_of }
+import ./labels { full_label, short_label }
 import ./mistakes { Mistake }
-import ./names { Name }
 import ./order { Rule, Worker, decides }
 import ./roster { Roster }
 import ./wording
-
-const name_heading = Name("name")
 
 spec fn is_known_as(hall: Roster, row: Int, id: Str) -> Bool {
   field = hall.compiled.id_field
@@ -28,24 +26,6 @@ fn find_row(hall: Roster, id: Str) -> Int {
   wanted = field.read(unicode.trim(id))
   hall.workers.find_where(worker => worker.value(field) == wanted)
     else fail Mistake { message: "nobody on the roster has {field.name} {id}" }
-}
-
-pub fn cell_under(hall: Roster, row: Int, name: Name) -> Text? {
-  position = try hall.header.find(name)
-  cell = unicode.trim(hall.rows[row].cells[position])
-  if cell.is_empty() { none } else { cell }
-}
-
-fn short_label(hall: Roster, row: Int) -> Text {
-  field = hall.compiled.id_field
-  id = cell_under(hall, row, field.name) else panic("a unique field is required")
-  "{field.name} {id}"
-}
-
-pub fn full_label(hall: Roster, row: Int) -> Text {
-  name = cell_under(hall, row, name_heading) else return short_label(hall, row)
-  if hall.compiled.id_field.name.is_same_as(name_heading) { return name }
-  "{name} ({short_label(hall, row)})"
 }
 
 // What a rule sees of a worker.

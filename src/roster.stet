@@ -1,7 +1,9 @@
 // A roster: a CSV file with a header, and a row for each worker.
+import unicode
 import ./csv_rows { Row, is_whole_file }
 import ./headers { Header, is_named, key_heading }
 import ./mistakes { Problem }
+import ./names { Name }
 import ./order { Worker }
 import ./padding
 import ./recipe { Recipe }
@@ -25,6 +27,13 @@ pub type Roster {
   claim @workers.size == @rows.size and every at in 0..@rows.size {
     comes_from(@workers[at], @compiled.fields, @header.cells, @rows[at].cells)
   }
+
+// Returns the cell without its spaces, or none if it's empty or there's no such column.
+pub fn Roster.cell_under(self, row: Int, name: Name) -> Text? {
+  position = try @header.find(name)
+  cell = unicode.trim(@rows[row].cells[position])
+  if cell.is_empty() { none } else { cell }
+}
 
 pub fn read(text: Str, take compiled: Recipe) -> Roster {
   claim if succeeds { result.compiled == compiled }

@@ -1,5 +1,4 @@
 // Works out where tomorrow's rotation starts.
-import ./explain
 import ./fields { Field }
 import ./hiring { Outcome, Turn }
 import ./keys
@@ -112,6 +111,5 @@ fn Rotation.next_in_line(self, workers: [Worker], turns: [Turn]) -> Int? {
 
 pub fn Rotation.next_start(self, hall: Roster, turns: [Turn]) -> Text {
   at = @next_in_line(hall.workers, turns) else return @start
-  explain.cell_under(hall, turns[at].row, @field.name)
-    else panic("everyone in the rotation has a value")
+  hall.cell_under(turns[at].row, @field.name) else panic("everyone in the rotation has a value")
 }
