@@ -5,7 +5,7 @@ import ./hiring { Outcome, Turn }
 import ./jobs { Job, Sheet }
 import ./labels { full_label }
 import ./roster { Roster }
-import ./rotation { Rotation }
+import ./rotation
 
 fn outcome_words(outcome: Outcome, needed: [Job]) -> Text {
   match outcome {
@@ -54,9 +54,12 @@ fn start_line(start: Str) -> Text {
   "Next start: {shown}\n"
 }
 
-pub fn of(hall: Roster, sheet: Sheet, today: Rotation?) -> Text {
+pub fn of(hall: Roster, sheet: Sheet) -> Text {
   turns = hiring.fill(hall, sheet)
   var lines = turn_lines(hall, sheet.jobs, turns) + unfilled_lines(sheet.jobs, turns)
-  if today is some(rotating) { lines.add(start_line(rotating.next_start(hall, turns))) }
+  if hall.compiled.rotation is some(today) {
+    lines.add(start_line(rotation.next_start(today, hall, turns)))
+  }
+
   lines
 }

@@ -1,7 +1,8 @@
 import ./samples { card, hours, rule_by, worker_with }
 
 test "workers are called from the most negative number up, and a missing one last" {
-  compiled = recipe.compile([card, hours], [rule_by(hours), rule_by(card)])
+  book = recipe.Rulebook { fields: [card, hours], rules: [rule_by(hours), rule_by(card)] }
+  compiled = recipe.compile(book)
   workers = [
     worker_with(1),
     worker_with(20, 9),

@@ -4,8 +4,6 @@
 import random
 import ./callout
 import ./jobs
-import ./parse
-import ./rotation
 import ./samples { roster_of }
 import ./trial
 
@@ -76,8 +74,7 @@ fn Day.printed(self) -> Text {
   rows = "card,class,skills,gang\n" + @people.map(person => person.row()).join("")
   hall = roster_of(rules, rows, "{@start}")
   needs = List.filled_by(@lines.size, at => @lines[at].text(at + 1)).join("")
-  today = rotation.of(parse.rulebook(rules, "{@start}"), "{@start}")
-  callout.of(hall, jobs.read(needs, hall.compiled.fields), today)
+  callout.of(hall, jobs.read(needs, hall.compiled.fields))
 }
 
 // How many steps around the rotation someone is, if they're in it. Gangs are below 10.

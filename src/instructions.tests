@@ -86,12 +86,12 @@ test "whatever is in a name or a value, the recipe's rules read back as the same
         continue
       }
 
-      printed = of(recipe.compile(book.fields, book.rules))
+      printed = of(recipe.compile(book))
       (_, some(rule)) = printed.cut_text("\nRule 1: ") else panic("there's one rule")
       [heading, begin, ..] = rule.lines() else panic("a rotation has a step of its own")
 
       // The recipe prints the start's value, and not `--start`.
-      expect parse.rulebook(declaration + heading) == parse.Rulebook { ..book, start_rule: none }
+      expect parse.rulebook(declaration + heading) == recipe.Rulebook { ..book, rotation: none }
 
       clause = begin.trim_prefix("  Begin with 001 ").trim_suffix(", and otherwise with 002.")
       reached = comparing(book.fields[0], :at_least, book.fields[0].read(start))

@@ -4,7 +4,7 @@ fn part_for(sorting: Sorting, value: Value?) -> Text { spell(encode_sorting(sort
 
 test "a key has a part for each rule, even one that doesn't apply" {
   rules = [first_if(has_crane), rule_by(hours, [has_crane]), rule_by(card)]
-  compiled = recipe.compile([card, hours, skills], rules)
+  compiled = recipe.compile(recipe.Rulebook { fields: [card, hours, skills], rules })
   expect build(compiled, worker_with(7, 1250, drives_crane: true)) == "K-001-502.001.250-501.007"
   expect build(compiled, worker_with(7, 1250)) == "K-002-000-501.007"
 }

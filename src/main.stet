@@ -4,16 +4,13 @@ import io
 import system
 import ./callout
 import ./explain
-import ./fields { have_own_names }
 import ./instructions
 import ./jobs { Sheet }
 import ./listing
 import ./mistakes { Problem }
-import ./order { reads_only }
-import ./parse { Rulebook }
+import ./parse
 import ./recipe { Recipe }
 import ./roster { Roster }
-import ./rotation
 import ./wording
 
 // Compiles a hiring hall's rules about who goes first into a sortable text key for each worker.
@@ -51,21 +48,11 @@ fn read_input(file: cli.File) -> Text {
   io.read_text(file.path()) catch e { fail Failure.read_failed("{e}") }
 }
 
-fn load_rulebook(file: cli.File, start: Text?) -> Rulebook {
+fn load_recipe(file: cli.File, start: Text?) -> Recipe {
   text = read_input(file)
-  parse.rulebook(text, start) catch problem { fail refusal(file, problem) }
+  book = parse.rulebook(text, start) catch problem { fail refusal(file, problem) }
+  recipe.compile(book) catch reason { fail refusal(file, wording.of_refusal(reason, book)) }
 }
-
-fn compile(file: cli.File, book: Rulebook) -> Recipe {
-  proved require have_own_names(book.fields)
-  proved require every rule in book.rules { reads_only(rule, book.fields) }
-
-  recipe.compile(book.fields, book.rules) catch reason {
-    fail refusal(file, wording.of_refusal(reason, book))
-  }
-}
-
-fn load_recipe(file: cli.File, start: Text?) -> Recipe { compile(file, load_rulebook(file, start)) }
 
 fn load_roster(file: cli.File, take compiled: Recipe) -> Roster {
   text = read_input(file)
@@ -91,9 +78,8 @@ fn answer(options: Options) -> Text {
       }
     }
     :call(rules, file, jobs_file) => {
-      book = load_rulebook(rules, options.start)
-      hall = load_roster(file, compile(rules, book))
-      callout.of(hall, load_sheet(jobs_file, hall), rotation.of(book, options.start))
+      hall = load_roster(file, load_recipe(rules, options.start))
+      callout.of(hall, load_sheet(jobs_file, hall))
     }
   }
 }

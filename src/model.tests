@@ -228,7 +228,7 @@ fn rules_file(steps: [Step]) -> Text {
 
 fn is_refused(steps: [Step]) -> Bool {
   book = parse.rulebook(rules_file(steps))
-  _ = recipe.compile(book.fields, book.rules) catch _ { return true }
+  _ = recipe.compile(book) catch _ { return true }
   false
 }
 

@@ -4,14 +4,15 @@ import ./fields { Decimals, Field, Kind, Presence, have_own_names }
 import ./mistakes { Mistake, Problem }
 import ./names { Name }
 import ./order { Condition, Ordering, Place, Rule, Sorting, reads_only }
+import ./recipe { Rotation, Rulebook }
 import ./tokens { Tokens }
 import ./values { Value, max_digits }
 
 type Parser {
-  start: Text?,             // the value of --start
-  start_rule: Int? = none,  // the position of the first rule that uses it
+  start: Text?,  // the value of --start
   declared: List<Field> = [],
   rules: List<Rule> = [],
+  rotation: Rotation? = none,
 }
   claim have_own_names(@declared)
   claim every rule in @rules { reads_only(rule, @declared) }
@@ -88,28 +89,35 @@ fn Parser.declaration(self, edit line: Tokens) -> Field {
   Field { name, kind, presence }
 }
 
-fn Parser.rotation_start(edit self, edit line: Tokens, field: Field) -> Value {
+// Reads what follows `rotating`. For `from --start`, it also returns that start as it was given.
+fn Parser.rotation_start(self, edit line: Tokens, field: Field) -> (Value, Text?) {
   line.demand("from")
   if not line.eat("--start") {
-    return read_value(field, line.next_value("a value or `--start`"))
+    return (read_value(field, line.next_value("a value or `--start`")), none)
   }
 
-  if @start_rule is none { @start_rule = @rules.size }
-  start = @start else fail Mistake { message: "give the {field.name} to rotate from, with --start" }
-  read_value(field, start) catch mistake { fail Mistake { message: "--start: {mistake.message}" } }
+  given = @start else fail Mistake { message: "give the {field.name} to rotate from, with --start" }
+  value = read_value(field, given) catch mistake {
+    fail Mistake { message: "--start: {mistake.message}" }
+  }
+
+  (value, given)
 }
 
-fn Parser.sorting(edit self, edit line: Tokens) -> Sorting {
+// Reads what follows `by`. If it rotates from --start, it also returns that start as it was given.
+fn Parser.sorting(self, edit line: Tokens) -> (Sorting, Text?) {
   field = @scope().field(edit line)
   if field.kind is :any_of(_) {
     fail Mistake { message: "a list has no order. Write `first if {field.name} has ...`" }
   }
 
-  var sorting = Sorting { field }
+  var sorting = Sorting { field }, given: Text? = none
   if not line.eat("ascending") { sorting.is_descending = line.eat("descending") }
   _ = line.eat(",")
   if line.eat("rotating") {
-    sorting.start = @rotation_start(edit line, field)
+    (start, text) = @rotation_start(edit line, field)
+    sorting.start = start
+    given = text
     _ = line.eat(",")
   }
 
@@ -120,11 +128,11 @@ fn Parser.sorting(edit self, edit line: Tokens) -> Sorting {
     fail line.expected("`missing first` or `missing last`, since {field.name} is optional")
   }
 
-  sorting
+  (sorting, given)
 }
 
-fn Parser.ordering(edit self, edit line: Tokens) -> Ordering {
-  if line.eat("by") { return :by(@sorting(edit line)) }
+// Reads `first if` or `last if`, and the condition.
+fn Parser.placing(self, edit line: Tokens) -> Ordering {
   place = parse_place(edit line) else fail line.expected("a rule: `by`, `first if` or `last if`")
   line.demand("if")
   :put(place, @scope().condition(edit line))
@@ -141,18 +149,26 @@ fn Parser.when_clause(self, edit line: Tokens) -> List<Condition> {
   conditions
 }
 
+fn Parser.add_rule(edit self, number: Int, edit line: Tokens) {
+  conditions = @when_clause(edit line)
+  if not line.eat("by") {
+    @rules.push(Rule { line: number, conditions, ordering: @placing(edit line) })
+    return
+  }
+
+  (sorting, given) = @sorting(edit line)
+  rule = Rule { line: number, conditions, ordering: :by(sorting) }
+  if @rotation is none and given is some(start) { @rotation = Rotation(rule, sorting.field, start) }
+  @rules.push(rule)
+}
+
 fn Parser.add_line(edit self, number: Int, edit line: Tokens) {
   if line.eat("field") {
     @declared.push(@declaration(edit line))
   } else {
-    conditions = @when_clause(edit line)
-    ordering = @ordering(edit line)
-    @rules.push(Rule { line: number, conditions, ordering })
+    @add_rule(number, edit line)
   }
 }
-
-// `start_rule` is the position of the first rule that's `rotating from --start`.
-pub data Rulebook { fields: List<Field>, rules: List<Rule>, start_rule: Int? }
 
 pub fn rulebook(text: Str, start: Text? = none) -> Rulebook {
   claim if succeeds { have_own_names(result.fields) }
@@ -163,12 +179,12 @@ pub fn rulebook(text: Str, start: Text? = none) -> Rulebook {
   var parser = Parser { start }
   tokens.read_lines(text, (number, edit line) => parser.add_line(number, edit line))
 
-  if start is not none and parser.start_rule is none {
+  if start is not none and parser.rotation is none {
     fail Problem {
       line: none,
       message: "--start was given, but no rule is `rotating from --start`",
     }
   }
 
-  Rulebook { fields: parser.declared, rules: parser.rules, start_rule: parser.start_rule }
+  Rulebook { fields: parser.declared, rules: parser.rules, rotation: parser.rotation }
 }

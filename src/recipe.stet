@@ -2,6 +2,19 @@
 import ./fields { Field, have_own_names }
 import ./order { Condition, Rule, reads_only }
 
+// The first rule that's `rotating from --start`, its field, and that start as it was given.
+pub type Rotation { pub readonly rule: Rule, pub readonly field: Field, pub readonly start: Text }
+  claim @rule.ordering is :by(sorting) and sorting.field == @field
+
+pub fn Rotation.new(rule: Rule, field: Field, start: Str) -> Rotation {
+  proved require rule.ordering is :by(sorting) and sorting.field == field
+
+  Rotation { rule, field, start }
+}
+
+// What a rules file says, whether or not that defines one order.
+pub data Rulebook { fields: List<Field>, rules: List<Rule>, rotation: Rotation? = none }
+
 pub type Refusal = could_tie | unsettled(line: Int, condition: Condition)
 
 // Rules that have been accepted. Each makes one part of a key.
@@ -9,6 +22,7 @@ pub type Recipe {
   pub readonly fields: List<Field>,
   pub readonly rules: List<Rule>,
   pub readonly id_field: Field,  // the unique field that the rules end with
+  pub readonly rotation: Rotation?,
 }
   claim have_own_names(@fields) and every rule in @rules { reads_only(rule, @fields) }
   claim @id_field.presence is :unique and ends_with(@rules, @id_field)
@@ -59,22 +73,25 @@ pub fn closing_field(rule: Rule) -> Field? {
   }
 }
 
-pub fn compile(fields: [Field], rules: [Rule]) -> Recipe {
-  proved require have_own_names(fields) and every rule in rules { reads_only(rule, fields) }
-  claim if succeeds { result.fields == fields and result.rules == rules }
+pub fn compile(book: Rulebook) -> Recipe {
+  proved require have_own_names(book.fields)
+  proved require every rule in book.rules { reads_only(rule, book.fields) }
+  claim if succeeds {
+    result.fields == book.fields and result.rules == book.rules and result.rotation == book.rotation
+  }
 
   // Rules are refused for no other reasons.
   claim succeeds
-    == ((any field in fields { field.presence is :unique and ends_with(rules, field) })
-      and every at in 0..rules.size { is_settled(rules, at) })
+    == ((any field in book.fields { field.presence is :unique and ends_with(book.rules, field) })
+      and every at in 0..book.rules.size { is_settled(book.rules, at) })
 
-  for at, rule in rules {
-    if unsettled_condition(rules, at) is some(condition) {
+  for at, rule in book.rules {
+    if unsettled_condition(book.rules, at) is some(condition) {
       fail Refusal.unsettled(rule.line, condition)
     }
   }
 
-  last = rules.last() else fail Refusal.could_tie
+  last = book.rules.last() else fail Refusal.could_tie
   id_field = closing_field(last) else fail Refusal.could_tie
-  Recipe { fields, rules, id_field }
+  Recipe { fields: book.fields, rules: book.rules, id_field, rotation: book.rotation }
 }

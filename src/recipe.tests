@@ -1,7 +1,8 @@
 import ./samples { card, first_if, has_crane, hours, rule_by, skills, under_forty }
 
 fn refusal_of(rules: [Rule]) -> Refusal? {
-  _ = compile([card, hours, skills], rules) catch refusal { return refusal }
+  book = Rulebook { fields: [card, hours, skills], rules }
+  _ = compile(book) catch refusal { return refusal }
   none
 }
 

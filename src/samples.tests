@@ -34,7 +34,7 @@ pub fn first_if(condition: Condition, conditions: [Condition] = []) -> Rule {
 // These two read files as main does. A mistake in a file is a `Problem`.
 pub fn recipe_of(rules: Str, start: Text? = none) -> Recipe {
   book = parse.rulebook(rules, start)
-  recipe.compile(book.fields, book.rules) catch refusal { fail wording.of_refusal(refusal, book) }
+  recipe.compile(book) catch refusal { fail wording.of_refusal(refusal, book) }
 }
 
 pub fn roster_of(rules: Str, rows: Str, start: Text? = none) -> Roster {

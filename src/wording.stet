@@ -2,8 +2,7 @@
 import ./fields { Field }
 import ./mistakes { Problem }
 import ./order { Condition, Ordering, Rule, Sorting }
-import ./parse { Rulebook }
-import ./recipe { Refusal }
+import ./recipe { Refusal, Rulebook }
 import ./tokens { quote }
 import ./values { Value }
 

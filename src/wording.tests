@@ -1,3 +1,5 @@
+import ./parse
+
 const declarations = """
   field card: unique number
   field class: one of A, missing, "day casual"
@@ -8,7 +10,7 @@ const declarations = """
 
 fn refusal_of(text: Str) -> Problem {
   book = parse.rulebook(text)
-  _ = recipe.compile(book.fields, book.rules) catch refusal { return of_refusal(refusal, book) }
+  _ = recipe.compile(book) catch refusal { return of_refusal(refusal, book) }
   panic("the rules were accepted")
 }
 
