@@ -2,7 +2,7 @@
 // with a plain model of "Jobs" in README.md. This covers the parsing and printing around the
 // matching.
 import random
-import ./callout
+import ./call
 import ./jobs
 import ./samples { roster_of }
 import ./trial
@@ -74,7 +74,7 @@ fn Day.printed(self) -> Text {
   rows = "card,class,skills,gang\n" + @people.map(person => person.row()).join("")
   hall = roster_of(rules, rows, "{@start}")
   needs = List.filled_by(@lines.size, at => @lines[at].text(at + 1)).join("")
-  callout.of(hall, jobs.read(needs, hall.compiled.fields))
+  call.of(hall, jobs.read(needs, hall.compiled.fields))
 }
 
 // How many steps around the rotation someone is, if they're in it. Gangs are below 10.

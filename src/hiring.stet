@@ -1,5 +1,5 @@
 // Goes down the order of calls, and says what becomes of each worker.
-import ./calls
+import ./lineup
 import ./jobs { Sheet }
 import ./matching { filled, keeps_jobs, keeps_workers, rank }
 import ./order { Condition, Worker, holds }
@@ -143,7 +143,7 @@ fn outcome_of(sheet: Sheet, worker: Worker, fitting: [Int], given: Int?) -> Outc
 
 // Returns a turn for everyone on the roster, in the order of calls.
 pub fn fill(hall: Roster, sheet: Sheet) -> List<Turn> {
-  claim if calls.line_up(hall.compiled, hall.workers) returns lined_up {
+  claim if lineup.of(hall.compiled, hall.workers) returns lined_up {
     result.size == lined_up.size
       and every at in 0..result.size { result[at].row == lined_up[at].row }
   }
@@ -215,21 +215,21 @@ pub fn fill(hall: Roster, sheet: Sheet) -> List<Turn> {
     }
   }
 
-  called = calls.line_up(hall.compiled, hall.workers)
-  fits = called.map(call => jobs_to_try(sheet, hall.workers[call.row]))
+  called = lineup.of(hall.compiled, hall.workers)
+  fits = called.map(entry => jobs_to_try(sheet, hall.workers[entry.row]))
   counts = sheet.jobs.map(job => Int(job.count))
   plan = matching.assign(fits, counts)
 
   var turns = List<Turn>()
-  for at, call in called {
+  for at, entry in called {
     invariant turns.size == at and every i in 0..at {
       turns[i].row == called[i].row
         and job_in(turns[i].outcome) == plan[i]
         and is_true_of(turns[i].outcome, sheet, hall.workers[called[i].row])
     }
 
-    outcome = outcome_of(sheet, hall.workers[call.row], fits[at], plan[at])
-    turns.push(Turn { row: call.row, outcome })
+    outcome = outcome_of(sheet, hall.workers[entry.row], fits[at], plan[at])
+    turns.push(Turn { row: entry.row, outcome })
   }
 
   prove turns.map(turn => job_in(turn.outcome)) == plan

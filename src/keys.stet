@@ -6,7 +6,7 @@
 // a spreadsheet from taking a key for a number or a date.
 import ./groups { Group, flipped, groups_of, is_ahead }
 import ./order {
-  Rule, Sorting, Worker, applies, decides, goes_before, holds, is_skipped, prefers, ties,
+  Rule, Sorting, Worker, applies, decides, goes_before, holds, wraps_around, prefers, ties,
 }
 import ./recipe { Recipe, is_settled, settles }
 import ./values { Value }
@@ -26,7 +26,7 @@ spec fn directed_groups(sorting: Sorting, value: Value) -> [Int] {
 spec fn sorting_groups(sorting: Sorting, value: Value?) -> [Int] {
   known = value else return [if sorting.missing is :first { missing_first } else { missing_last }]
   if sorting.start is none { return directed_groups(sorting, known) }
-  [if is_skipped(sorting, known) { late } else { early }] + directed_groups(sorting, known)
+  [if wraps_around(sorting, known) { late } else { early }] + directed_groups(sorting, known)
 }
 
 spec fn rule_groups(rule: Rule, worker: Worker) -> [Int] {

@@ -1,7 +1,7 @@
 // Prints the keyed roster, in the order of calls.
 import csv
 import unicode
-import ./calls
+import ./lineup
 import ./headers { Header, is_named, key_heading }
 import ./roster { Roster }
 
@@ -49,10 +49,10 @@ fn pick(cells: [Text], columns: [Int]) -> List<Text> {
 }
 
 fn table_lines(hall: Roster) -> List<List<Text>> {
-  // Each call has a line, with its turn, the row that its key was made from, and that key.
-  claim if calls.line_up(hall.compiled, hall.workers) returns called {
-    result.size == called.size + 1 and every at, call in called {
-      result[at + 1] == ["{at + 1}"] + shown(hall, hall.rows[call.row].cells) + [call.key]
+  // Each entry has a line, with its turn, the row that its key was made from, and that key.
+  claim if lineup.of(hall.compiled, hall.workers) returns called {
+    result.size == called.size + 1 and every at, entry in called {
+      result[at + 1] == ["{at + 1}"] + shown(hall, hall.rows[entry.row].cells) + [entry.key]
     }
   }
 
@@ -60,8 +60,8 @@ fn table_lines(hall: Roster) -> List<List<Text>> {
   var lines: List<List<Text>> = [
     ["turn"] + pick(hall.header.cells, columns) + [key_heading.written],
   ]
-  for index, call in calls.line_up(hall.compiled, hall.workers) {
-    lines.push(["{index + 1}"] + pick(hall.rows[call.row].cells, columns) + [call.key])
+  for index, entry in lineup.of(hall.compiled, hall.workers) {
+    lines.push(["{index + 1}"] + pick(hall.rows[entry.row].cells, columns) + [entry.key])
   }
 
   lines
@@ -72,18 +72,18 @@ pub fn as_table(hall: Roster) -> Text { unicode.format_table(table_lines(hall), 
 // The key comes first, so that sorting whole lines works too, unless a cell has a line break.
 // `Writer.for_people` would break that, since it quotes some keys.
 pub fn as_csv(hall: Roster) -> Text {
-  // Each call has a line, with its key and the row that the key was made from.
-  claim if calls.line_up(hall.compiled, hall.workers) returns called {
+  // Each entry has a line, with its key and the row that the key was made from.
+  claim if lineup.of(hall.compiled, hall.workers) returns called {
     result.bytes
       == csv_line(key_heading.written, shown(hall, hall.header.cells))
-        + called.flat_map(call => csv_line(call.key, shown(hall, hall.rows[call.row].cells)))
+        + called.flat_map(entry => csv_line(entry.key, shown(hall, hall.rows[entry.row].cells)))
   }
 
   columns = kept_columns(hall.header)
   var writer = csv.Writer.for_programs(',', line_ending: :lf)
   writer.write_row([key_heading.written] + pick(hall.header.cells, columns))
-  for call in calls.line_up(hall.compiled, hall.workers) {
-    writer.write_row([call.key] + pick(hall.rows[call.row].cells, columns))
+  for entry in lineup.of(hall.compiled, hall.workers) {
+    writer.write_row([entry.key] + pick(hall.rows[entry.row].cells, columns))
   }
 
   writer.take_text()

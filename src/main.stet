@@ -2,7 +2,7 @@
 import cli
 import io
 import system
-import ./callout
+import ./call
 import ./explain
 import ./instructions
 import ./jobs { Sheet }
@@ -79,7 +79,7 @@ fn answer(options: Options) -> Text {
     }
     :call(rules, file, jobs_file) => {
       hall = load_roster(file, load_recipe(rules, options.start))
-      callout.of(hall, load_sheet(jobs_file, hall))
+      call.of(hall, load_sheet(jobs_file, hall))
     }
   }
 }

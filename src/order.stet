@@ -97,7 +97,7 @@ pub spec fn runs_before(sorting: Sorting, a: Value, b: Value) -> Bool {
 }
 
 // A rotation runs from its start to the end, and then wraps around to the values that it skipped.
-pub spec fn is_skipped(sorting: Sorting, value: Value) -> Bool {
+pub spec fn wraps_around(sorting: Sorting, value: Value) -> Bool {
   sorting.start is some(start) and runs_before(sorting, value, start)
 }
 
@@ -106,10 +106,10 @@ pub spec fn sorts_before(sorting: Sorting, a: Value?, b: Value?) -> Bool {
     (none, none) => false
     (none, some(_)) => sorting.missing is :first
     (some(_), none) => sorting.missing is :last
-    (some(x), some(y)) => if is_skipped(sorting, x) == is_skipped(sorting, y) {
+    (some(x), some(y)) => if wraps_around(sorting, x) == wraps_around(sorting, y) {
       runs_before(sorting, x, y)
     } else {
-      is_skipped(sorting, y)
+      wraps_around(sorting, y)
     }
   }
 }

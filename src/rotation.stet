@@ -7,31 +7,37 @@ import ./roster { Roster }
 import ./values { Value }
 
 // Those in the rotation who get a job, who wait, or who wait with any value but this one.
-type Group = working | waiting | waiting_except(Value?)
+type Subset = working | waiting | waiting_except(Value?)
 
 spec fn value_in(today: Rotation, workers: [Worker], turn: Turn) -> Value? {
   (try workers.get(turn.row)).value(today.field)
 }
 
-spec fn is_in(today: Rotation, group: Group, workers: [Worker], turn: Turn) -> Bool {
+spec fn is_in(today: Rotation, subset: Subset, workers: [Worker], turn: Turn) -> Bool {
   worker = workers.get(turn.row) else return false
-  applies(today.rule, worker) and worker.value(today.field) is not none and match group {
+  applies(today.rule, worker) and worker.value(today.field) is not none and match subset {
     :working => turn.outcome is :gets(_)
     :waiting => turn.outcome is :waits
     :waiting_except(value) => turn.outcome is :waits and worker.value(today.field) != value
   }
 }
 
-spec fn has_any(today: Rotation, group: Group, workers: [Worker], turns: [Turn]) -> Bool {
-  any turn in turns { is_in(today, group, workers, turn) }
+spec fn has_any(today: Rotation, subset: Subset, workers: [Worker], turns: [Turn]) -> Bool {
+  any turn in turns { is_in(today, subset, workers, turn) }
 }
 
-// Of those in the group, this one is first by the rule, and then by turn.
-spec fn is_first(today: Rotation, group: Group, workers: [Worker], turns: [Turn], at: Int) -> Bool {
+// Of those in the subset, this one is first by the rule, and then by turn.
+spec fn is_first(
+  today: Rotation,
+  subset: Subset,
+  workers: [Worker],
+  turns: [Turn],
+  at: Int,
+) -> Bool {
   0 <= at < turns.size
-    and is_in(today, group, workers, turns[at])
+    and is_in(today, subset, workers, turns[at])
     and every other in 0..turns.size {
-      if is_in(today, group, workers, turns[other]) {
+      if is_in(today, subset, workers, turns[other]) {
         not prefers(today.rule, workers[turns[other].row], workers[turns[at].row])
           and (other >= at
             or prefers(today.rule, workers[turns[at].row], workers[turns[other].row]))
@@ -39,31 +45,31 @@ spec fn is_first(today: Rotation, group: Group, workers: [Worker], turns: [Turn]
     }
 }
 
-fn includes(today: Rotation, group: Group, worker: Worker, outcome: Outcome) -> Bool {
+fn includes(today: Rotation, subset: Subset, worker: Worker, outcome: Outcome) -> Bool {
   value = worker.value(today.field)
-  is_in_group = match group {
+  is_in_subset = match subset {
     :working => outcome is :gets(_)
     :waiting => outcome is :waits
     :waiting_except(passed) => outcome is :waits and value != passed
   }
 
-  is_in_group and value is not none and today.rule.applies_to(worker)
+  is_in_subset and value is not none and today.rule.applies_to(worker)
 }
 
-fn find_first(today: Rotation, group: Group, workers: [Worker], turns: [Turn]) -> Int? {
-  claim (result is not none) == has_any(today, group, workers, turns)
-  claim if result is some(at) { is_first(today, group, workers, turns, at) }
+fn find_first(today: Rotation, subset: Subset, workers: [Worker], turns: [Turn]) -> Int? {
+  claim (result is not none) == has_any(today, subset, workers, turns)
+  claim if result is some(at) { is_first(today, subset, workers, turns, at) }
 
   var first: Int? = none
   for at, turn in turns {
     invariant if first is some(best) {
-      is_first(today, group, workers, turns[..at], best)
+      is_first(today, subset, workers, turns[..at], best)
     } else {
-      not has_any(today, group, workers, turns[..at])
+      not has_any(today, subset, workers, turns[..at])
     }
 
     worker = workers[turn.row]
-    if not includes(today, group, worker, turn.outcome) { continue }
+    if not includes(today, subset, worker, turn.outcome) { continue }
     if first is some(best) and not keys.is_preferred(today.rule, worker, workers[turns[best].row]) {
       continue
     }
@@ -82,8 +88,8 @@ fn next_in_line(today: Rotation, workers: [Worker], turns: [Turn]) -> Int? {
   // It's the first who waits, passing over the first value that got work unless nobody else waits.
   claim if result is some(at) {
     any first in 0..turns.size {
-      others = Group.waiting_except(value_in(today, workers, turns[first]))
-      in_line = if has_any(today, others, workers, turns) { others } else { Group.waiting }
+      others = Subset.waiting_except(value_in(today, workers, turns[first]))
+      in_line = if has_any(today, others, workers, turns) { others } else { Subset.waiting }
       is_first(today, :working, workers, turns, first)
         and is_first(today, in_line, workers, turns, at)
     }

@@ -39,7 +39,7 @@ proof fn sorting_is_kept(sorting: Sorting, a: Value?, b: Value?) {
   claim is_ahead(sorting_groups(sorting, a), sorting_groups(sorting, b))
 
   if a is some(x) { groups.avoids_the_ends(x) }
-  if a is some(x) and b is some(y) and is_skipped(sorting, x) == is_skipped(sorting, y) {
+  if a is some(x) and b is some(y) and wraps_around(sorting, x) == wraps_around(sorting, y) {
     direction_is_kept(sorting, x, y)
   }
 }

@@ -1,4 +1,4 @@
-// Prints the day's call: who gets which job, what's left unfilled, and tomorrow's start.
+// Answers the `call` command: who gets which job, what's left unfilled, and tomorrow's start.
 import printf
 import unicode
 import ./hiring { Outcome, Turn }

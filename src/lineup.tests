@@ -12,6 +12,6 @@ test "workers are called from the most negative number up, and a missing one las
     worker_with(6, 1000),
   ]
 
-  expect line_up(compiled, workers).map(call => call.row) == [4, 3, 2, 1, 5, 0]
-  expect line_up(compiled, []).is_empty()
+  expect of(compiled, workers).map(entry => entry.row) == [4, 3, 2, 1, 5, 0]
+  expect of(compiled, []).is_empty()
 }

@@ -1,4 +1,4 @@
-part of calls
+part of lineup
 
 proof fn keys_are_strict(compiled: Recipe, a: Worker, b: Worker) {
   require a.value(compiled.id_field) != b.value(compiled.id_field)
@@ -10,15 +10,15 @@ proof fn keys_are_strict(compiled: Recipe, a: Worker, b: Worker) {
   keys.keys_sort_as_the_rules_say(compiled, a, b)
 }
 
-spec fn keys_rise(calls: [Call]) -> Bool {
-  every j in 0..calls.size {
-    every i in 0..j { calls[i].key < calls[j].key }
+spec fn keys_rise(entries: [Entry]) -> Bool {
+  every j in 0..entries.size {
+    every i in 0..j { entries[i].key < entries[j].key }
   }
 }
 
-spec fn keys_are_among(one: [Call], other: [Call]) -> Bool {
-  every call in one {
-    any same in other { same.key == call.key }
+spec fn keys_are_among(one: [Entry], other: [Entry]) -> Bool {
+  every entry in one {
+    any same in other { same.key == entry.key }
   }
 }
 
@@ -26,33 +26,34 @@ proof fn keys_carry_over(
   compiled: Recipe,
   listed: [Worker],
   shuffled: [Worker],
-  one: [Call],
-  other: [Call],
+  one: [Entry],
+  other: [Entry],
 ) {
   require are_among(listed, shuffled)
-  require every call in one {
-    0 <= call.row < listed.size and call.key.bytes == key_of(compiled.rules, listed[call.row])
+  require every entry in one {
+    0 <= entry.row < listed.size and entry.key.bytes == key_of(compiled.rules, listed[entry.row])
   }
 
-  require every call in other {
-    0 <= call.row < shuffled.size and call.key.bytes == key_of(compiled.rules, shuffled[call.row])
+  require every entry in other {
+    0 <= entry.row < shuffled.size
+      and entry.key.bytes == key_of(compiled.rules, shuffled[entry.row])
   }
 
   require every row in 0..shuffled.size {
-    any call in other { call.row == row }
+    any entry in other { entry.row == row }
   }
 
   claim keys_are_among(one, other)
 }
 
 // Everyone who's ahead of a worker in one line is ahead of them in the other.
-proof fn is_called_no_sooner(one: [Call], other: [Call], turn: Int, new_turn: Int) {
+proof fn is_called_no_sooner(one: [Entry], other: [Entry], turn: Int, new_turn: Int) {
   require keys_rise(one), keys_rise(other), keys_are_among(one, other)
   require 0 <= turn < one.size, 0 <= new_turn < other.size, one[turn].key == other[new_turn].key
   claim turn <= new_turn
   decreases turn
 
-  if turn > 0 and other.find_where(call => call.key == one[turn - 1].key) is some(earlier) {
+  if turn > 0 and other.find_where(entry => entry.key == one[turn - 1].key) is some(earlier) {
     is_called_no_sooner(one, other, turn - 1, earlier)
   }
 }

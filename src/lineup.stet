@@ -1,25 +1,25 @@
-// Lines workers up by their keys.
+// Lines workers up by their keys, in the order of calls.
 import ./keys { key_of }
 import ./order { Worker, goes_before }
 import ./recipe { Recipe }
 import ./uniqueness { all_differ }
 
-part proofs/calls
+part proofs/lineup
 
 // `row` is the worker's position in the roster.
-pub data Call { row: Int, key: Text }
+pub data Entry { row: Int, key: Text }
 
-pub fn line_up(compiled: Recipe, workers: [Worker]) -> List<Call> {
+pub fn of(compiled: Recipe, workers: [Worker]) -> List<Entry> {
   proved require all_differ(workers, compiled.id_field)
 
   // Everyone is called once, with their own key.
   claim result.size == workers.size
   claim every row in 0..workers.size {
-    any call in result { call.row == row }
+    any entry in result { entry.row == row }
   }
 
-  claim every call in result {
-    0 <= call.row < workers.size and call.key.bytes == key_of(compiled.rules, workers[call.row])
+  claim every entry in result {
+    0 <= entry.row < workers.size and entry.key.bytes == key_of(compiled.rules, workers[entry.row])
   }
 
   // No two keys are equal, and the rules put each worker before all who are called later.
@@ -30,21 +30,23 @@ pub fn line_up(compiled: Recipe, workers: [Worker]) -> List<Call> {
     }
   }
 
-  var calls = List<Call>()
-  for row, worker in workers { calls.push(Call { row, key: keys.build(compiled, worker) }) }
-
-  calls.sort_by(call => call.key[..])
-
-  prove every j in 0..calls.size {
-    every i in 0..j {
-      calls[i].key < calls[j].key
-        and goes_before(compiled.rules, workers[calls[i].row], workers[calls[j].row])
-    }
-  } by {
-    keys_are_strict(compiled, workers[calls[i].row], workers[calls[j].row])
+  var entries = List<Entry>()
+  for row, worker in workers {
+    entries.push(Entry { row, key: keys.build(compiled, worker) })
   }
 
-  calls
+  entries.sort_by(entry => entry.key[..])
+
+  prove every j in 0..entries.size {
+    every i in 0..j {
+      entries[i].key < entries[j].key
+        and goes_before(compiled.rules, workers[entries[i].row], workers[entries[j].row])
+    }
+  } by {
+    keys_are_strict(compiled, workers[entries[i].row], workers[entries[j].row])
+  }
+
+  entries
 }
 
 pub spec fn are_among(some_workers: [Worker], workers: [Worker]) -> Bool {
@@ -65,8 +67,8 @@ pub proof fn row_order_is_ignored(
   require are_among(listed, shuffled), are_among(shuffled, listed)
   require 0 <= turn < listed.size, 0 <= new_turn < shuffled.size
 
-  spec one = line_up(compiled, listed)
-  spec other = line_up(compiled, shuffled)
+  spec one = of(compiled, listed)
+  spec other = of(compiled, shuffled)
   claim if identical(listed[one[turn].row], shuffled[other[new_turn].row]) { turn == new_turn }
 
   keys_carry_over(compiled, listed, shuffled, one, other)
