@@ -12,6 +12,13 @@ pub table Comparison | sign: Str | or_equal: Bool | is_negated: Bool {
   greater            | ">"       | true           | true
 }
 
+pub fn Comparison.held_as(or_equal: Bool, is_negated: Bool) -> Comparison {
+  claim never panics
+
+  Comparison.all.first_where(each => each.or_equal == or_equal and each.is_negated == is_negated)
+    else panic("the table has every combination")
+}
+
 spec fn compares(value: Value?, sign: Str, limit: Value) -> Bool {
   known = value else return false
   (is_lower(known, limit) and (sign == "<" or sign == "<="))

@@ -1,7 +1,7 @@
 // Goes down the order of calls, and says what becomes of each worker.
 import ./lineup
 import ./jobs { Sheet }
-import ./matching { filled, keeps_jobs, keeps_workers, rank }
+import ./matching { filled, keeps_jobs, keeps_workers }
 import ./order { Condition, Worker, holds }
 import ./roster { Roster }
 
@@ -189,7 +189,8 @@ pub fn fill(hall: Roster, sheet: Sheet) -> List<Turn> {
   }
 
   // Someone who asked for nothing couldn't have a job that's earlier in the file. With no `prefer`
-  // line that's everyone, and the claims then allow only one plan.
+  // line that's everyone, and the claims then allow only one plan. This follows from the claim
+  // above, but doesn't use `is_no_worse`, so that a slip there can't weaken it.
   claim every other: List<Int?> {
     every at in 0..result.size {
       if is_allowed(other, hall, sheet, result)

@@ -1,4 +1,5 @@
 // Puts rules and refusals into words. A rule is worded as it would be written in a rules file.
+import ./conditions { Comparison }
 import ./fields { Field }
 import ./mistakes { Problem }
 import ./order { Condition, Ordering, Rule, Sorting }
@@ -14,13 +15,6 @@ fn literal(field: Field, value: Value?) -> Text {
   field.show(:text(plain.replace("\"", "”")))
 }
 
-table comparison_sign(or_equal: Bool, is_negated: Bool) -> Str {
-  false | false => "<"
-  true  | false => "<="
-  false | true  => ">="
-  true  | true  => ">"
-}
-
 pub fn of_condition(condition: Condition) -> Text {
   field = condition.field
   test = match condition.test {
@@ -29,7 +23,7 @@ pub fn of_condition(condition: Condition) -> Text {
       "{verb} {wanted.map(value => literal(field, value)).join(" or ")}"
     }
     :under(limit, or_equal, _) =>
-      "{comparison_sign(or_equal, condition.is_negated)} {literal(field, limit)}"
+      "{Comparison.held_as(or_equal, condition.is_negated).sign} {literal(field, limit)}"
     :has(item) => "{if condition.is_negated { "lacks" } else { "has" }} {literal(field, item)}"
   }
 
