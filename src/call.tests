@@ -1,30 +1,8 @@
-// These tests run `dispatch call` on a simulated machine.
+// These tests run `dispatch call` on a simulated machine. Those about the next start are in
+// rotation.tests.
 import server/scenarios { CommandResult, run_command, write_file }
 import ./commands { call, printed, refused, with_files }
-
-const hall_fields = """
-  field card: unique number
-  field class: one of A, B, casual
-  field hours: optional number with 1 decimal
-  field skills: any of crane, lasher, "top handler"
-  by class
-  when class is not casual: by hours, missing last
-  """
-
-const hall_roster = """
-  card,name,class,hours,skills
-  377,Sam Ortiz,casual,,
-  12,Lin,A,32.5,lasher
-  204,Ada Okafor,B,18,top handler
-  7,Émile Roy,A,8,crane;lasher
-  1001,Tui Faleolo,casual,,lasher
-  31,Marta Kowalski,A,20,crane
-  400,Kim Park,casual,,
-  44,Dee Walker,A,,
-  0512,,casual,,
-  """
-
-fn with_hall(scene: fn()) { with_files("{hall_fields}\nby card", hall_roster, scene) }
+import ./sample_hall { hall_roster, rotate_casuals, with_hall }
 
 test "each turn is printed, down to the last worker who gets a job" with scenarios {
   with_hall(() => {
@@ -55,134 +33,6 @@ test "no turn is printed if nobody gets a job" with scenarios {
 
     write_file("roster", "card,class,hours,skills\n")
     expect call(["need 2 general"]) == printed(["Unfilled: 2 general"])
-  })
-}
-
-fn rotate_casuals(direction: Str = "") {
-  rule = "when class is casual: by card {direction} rotating from --start"
-  write_file("rules", "{hall_fields}\n{rule}\nby card")
-}
-
-test "the next start is the first casual who waits, though their turn isn't printed"
-    with scenarios {
-  with_hall(() => {
-    rotate_casuals()
-    expect call(
-      [
-        "# Day shift",
-        "need 1 crane if skills has crane",
-        `need 5 "Pier 4 general"`,
-        "skip if card is 12 or 44",
-      ],
-      "--start 400",
-    )
-      == printed([
-        "1. Émile Roy (card 7) gets crane",
-        "2. Marta Kowalski (card 31) gets Pier 4 general",
-        "3. Lin (card 12) is skipped by line 4",
-        "4. Dee Walker (card 44) is skipped by line 4",
-        "5. Ada Okafor (card 204) gets Pier 4 general",
-        "6. Kim Park (card 400) gets Pier 4 general",
-        "7. card 0512 gets Pier 4 general",
-        "8. Tui Faleolo (card 1001) gets Pier 4 general",
-        "All jobs are filled.",
-        "Next start: 377",
-      ])
-  })
-}
-
-test "a casual who's passed over is the next start, as their card is written" with scenarios {
-  with_hall(() => {
-    rotate_casuals()
-    expect call(
-      ["need 2 general", "need 3 crane if skills has crane", "need 2 lasher if skills has lasher"],
-      "--start 401",
-    )
-      == printed([
-        "1. Émile Roy (card 7) gets crane",
-        "2. Marta Kowalski (card 31) gets crane",
-        "3. Lin (card 12) gets lasher",
-        "4. Dee Walker (card 44) gets general",
-        "5. Ada Okafor (card 204) gets general",
-        "6. card 0512 waits",
-        "7. Tui Faleolo (card 1001) gets lasher",
-        "Unfilled: 1 crane",
-        "Next start: 0512",
-      ])
-  })
-}
-
-test "a descending rotation wraps around, past a casual who's skipped" with scenarios {
-  with_hall(() => {
-    rotate_casuals("descending")
-    expect call(["skip if card is 377", "need 6 general"], "--start 450") == printed([
-      "1. Émile Roy (card 7) gets general",
-      "2. Marta Kowalski (card 31) gets general",
-      "3. Lin (card 12) gets general",
-      "4. Dee Walker (card 44) gets general",
-      "5. Ada Okafor (card 204) gets general",
-      "6. Kim Park (card 400) gets general",
-      "All jobs are filled.",
-      "Next start: 1001",
-    ])
-  })
-}
-
-fn last_line(lines: [Text], start: Str) -> Text {
-  call(lines, "--start {start}").stdout.lines().last() else "nothing was printed"
-}
-
-test "the start stays as it was given, if no casual gets a job or none waits" with scenarios {
-  with_hall(() => {
-    rotate_casuals()
-    expect call(
-      ["need 1 crane if skills has crane", "need 1 lasher if skills has lasher"],
-      "--start 400",
-    )
-      == printed([
-        "1. Émile Roy (card 7) gets lasher",
-        "2. Marta Kowalski (card 31) gets crane",
-        "All jobs are filled.",
-        "Next start: 400",
-      ])
-    expect call(["need 1000000 crane if skills has crane and class is not A"], "--start 450")
-      == printed(["Unfilled: 1000000 crane", "Next start: 450"])
-    expect last_line(["need {each(5, 9)} general"], "+0450") == "Next start: +0450"
-  })
-}
-
-test "the next start goes by the first --start rule alone" with scenarios {
-  rules = """
-    field card: unique number
-    field gang: optional number
-    field hours: number
-    by hours rotating from 5
-    by gang rotating from --start, missing first
-    by card rotating from --start
-    """
-  rows = "card,gang,hours\n1,,5\n2,5,5\n3,4,6\n4,,7\n5,9,7\n6, 08 ,8\n7,8,9"
-  with_files(rules, rows, () => {
-    // Only card 1 works, and has no gang.
-    expect last_line(["need 1 general"], "5") == "Next start: 5"
-
-    // Gangs 4 and 9 are called sooner, but 8 comes first in the rotation, and card 6 before card 7.
-    expect last_line(["need 2 general"], "5") == "Next start: 08"
-    expect last_line(["need 2 general", "skip if card is 6"], "5") == "Next start: 8"
-    expect last_line(["need 2 general if gang is not 8"], "5") == "Next start: 9"
-  })
-}
-
-test "the next start stays on one line, and can't drive the terminal" with scenarios {
-  (cell, shown) = each(
-    ("LÍ \t Na\u{200f}", "LÍ \t Na\u{200f}"),
-    ("Li\nNa", "Li Na"),
-    ("Li\u{2028}Na", "Li Na"),
-    ("Li\u{1b}[2J", "Li\u{fffd}[2J"),
-  )
-  rules = "field name: unique text\nby name rotating from --start"
-  rows = "name,note\nAda,\n\" {cell}\","
-  with_files(rules, rows, () => {
-    expect last_line(["need 1 general"], "a") == "Next start: {shown}"
   })
 }
 
@@ -405,81 +255,5 @@ test "other failures are as for the keyed roster" with scenarios {
     write_file("roster", "{hall_roster}\n012,Pat,casual,,")
     expect call(["need 1 general"])
       == refused("roster:11: card must be unique, but 12 is on line 3 too")
-  })
-}
-
-test "a # in a job's name doesn't take its conditions" with scenarios {
-  rules = "field card: unique number\nfield skills: any of crane, lasher\nby card\n"
-  rows = "card,skills\n1,\n2,crane\n"
-  with_files(rules, rows, () => {
-    expect call(["# Day shift", "need 1 crane #2 if skills has crane"]) == refused(
-      "today.jobs:2: `#` touches what follows it. "
-        + "Put a space after it for a comment, or quotes around a name or a value with `#` in it"
-    )
-    expect call([`need 1 "crane #2" if skills has crane`])
-      == printed(["1. card 1 fits no job", "2. card 2 gets crane #2", "All jobs are filled."])
-  })
-}
-
-test "a gang that's larger than the day's work doesn't keep the start" with scenarios {
-  fields = "field card: unique number\nfield gang: number\nfield skills: any of crane, lasher"
-  rules = "{fields}\nby gang rotating from --start\nby card"
-  rows = "card,gang,skills\n1,1,\n2,1,\n3,1,\n4,2,\n5,2,\n"
-  with_files(rules, rows, () => {
-    expect call(["need 2 general"], "--start 1") == printed([
-      "1. card 1 gets general",
-      "2. card 2 gets general",
-      "All jobs are filled.",
-      "Next start: 2",
-    ])
-
-    // It keeps it if nobody else waits.
-    expect last_line(["need 2 general", "skip if gang is 2"], "0") == "Next start: 1"
-
-    // Here gang 4 is the first to work, and gang 1 is next, though it partly worked.
-    write_file("roster", "card,gang,skills\n1,01,lasher\n2,1,\n3,2,\n4,3,\n5,4,\n6,04,\n")
-    expect call(
-      ["need 1 general", "need 1 lasher if skills has lasher", "skip if gang is 3"],
-      "--start 3",
-    )
-      == printed([
-        "1. card 4 is skipped by line 3",
-        "2. card 5 gets general",
-        "3. card 6 waits",
-        "4. card 1 gets lasher",
-        "All jobs are filled.",
-        "Next start: 1",
-      ])
-
-    // Gang 1 waits ahead of all who work, and so holds the start.
-    write_file("rules", "{fields}\nfirst if gang is 4\nby gang rotating from --start\nby card")
-    expect last_line(["need 1 general"], "1") == "Next start: 01"
-  })
-}
-
-test "a job isn't filled twice because its name has other capitals" with scenarios {
-  with_hall(() => {
-    expect call(["need 2 ɔkwan", "need 2 Ɔkwan"]) == refused("today.jobs:2: Ɔkwan is needed twice")
-  })
-}
-
-test "names are found in any case, however their accents are stored" with scenarios {
-  fields = "field card: unique number\nfield sınıf: one of Régulier, yardımcı"
-  rules = "{fields}\nby sınıf\nby card"
-  rows = "card,SINIF\n1,YARDIMCI\n2,Re\u{301}gulier\n3,yardımcı\n"
-  with_files(rules, rows, () => {
-    expect call([
-      "need 1 grua",
-      "need 1 grúa",
-      "need 1 ɔkwan",
-      "prefer Ɔkwan if card is 2",
-      "prefer GRU\u{301}A if card is 1",
-    ])
-      == printed([
-        "1. card 2 gets ɔkwan",
-        "2. card 1 gets grúa",
-        "3. card 3 gets grua",
-        "All jobs are filled.",
-      ])
   })
 }

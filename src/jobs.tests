@@ -1,3 +1,5 @@
+import server/scenarios
+import ./commands { call, printed, refused, with_files }
 import ./samples { card, has_crane, hours, skills, under_forty }
 
 fn sheet_of(text: Str) -> Sheet { read(text, [card, hours, skills]) }
@@ -115,6 +117,19 @@ test "any other line is refused" {
 test "a file with no need is refused" {
   expect complaint(each("", "# need 1 crane\n", "skip if card is 7"))
     == (none, "there's no job to fill. Add a line such as `need 2 crane`")
+}
+
+test "a # in a job's name doesn't take its conditions" with scenarios {
+  rules = "field card: unique number\nfield skills: any of crane, lasher\nby card\n"
+  rows = "card,skills\n1,\n2,crane\n"
+  with_files(rules, rows, () => {
+    expect call(["# Day shift", "need 1 crane #2 if skills has crane"]) == refused(
+      "today.jobs:2: `#` touches what follows it. "
+        + "Put a space after it for a comment, or quotes around a name or a value with `#` in it"
+    )
+    expect call([`need 1 "crane #2" if skills has crane`])
+      == printed(["1. card 1 fits no job", "2. card 2 gets crane #2", "All jobs are filled."])
+  })
 }
 
 test "wherever a numbered name is typed in a line, it keeps its conditions or is refused" {

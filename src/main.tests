@@ -36,11 +36,9 @@ test "the example's recipe gives the example's keys" with scenarios {
 }
 
 test "the recipe says how choices rank, even if no rule orders by them" with scenarios {
-  with_example(() => {
-    class = "field class: one of {each("A, B, casual", "B, casual, A")}"
-    write_file("rules", "field card: unique number\n{class}\nfirst if class < casual\nby card")
-    check_by_hand()
-  })
+  class = "field class: one of {each("A, B, casual", "B, casual, A")}"
+  rules = "field card: unique number\n{class}\nfirst if class < casual\nby card"
+  with_files(rules, hall_roster, () => check_by_hand())
 }
 
 test "the recipe's choices can be found from their other spellings" with scenarios {
@@ -152,10 +150,18 @@ test "workers are named by the last rule's field" with scenarios {
 }
 
 test "a bad roster prints nobody" with scenarios {
-  with_example(() => {
-    write_file("roster", "{hall_roster}012,Pat,casual,,,\n")
+  with_files(hall_rules, "{hall_roster}012,Pat,casual,,,\n", () => {
     expect run_command("roster rules roster --start 1")
       == refused("roster:14: card must be unique, but 12 is on line 3 too")
+  })
+}
+
+test "a field that's named like the key isn't dropped from the keyed roster" with scenarios {
+  rules = "field Dispatch_Key: unique number\nby dispatch_key"
+  rows = "dispatch_key,name\n7,Li\n"
+  with_files(rules, rows, () => {
+    expect run_command("roster rules roster --csv")
+      == refused("roster: the new keys would replace Dispatch_Key. Give that field another name")
   })
 }
 
@@ -184,14 +190,5 @@ test "a reader that goes away ends the tool with 141" with scenarios {
     process = start_command("recipe rules --start 400")
     process.close_output()
     expect process.wait_for_exit(1m) == 141
-  })
-}
-
-test "a field that's named like the key isn't dropped from the keyed roster" with scenarios {
-  rules = "field Dispatch_Key: unique number\nby dispatch_key"
-  rows = "dispatch_key,name\n7,Li\n"
-  with_files(rules, rows, () => {
-    expect run_command("roster rules roster --csv")
-      == refused("roster: the new keys would replace Dispatch_Key. Give that field another name")
   })
 }

@@ -1,7 +1,10 @@
 // Tries two spellings of a name in each place where names are found, or refused as repeats.
 import unicode
+import server/scenarios
+import ./commands { call, printed, refused, with_files }
 import ./jobs
 import ./parse
+import ./sample_hall { with_hall }
 import ./samples { roster_of }
 
 const card = "field card: unique number"
@@ -98,4 +101,31 @@ test "accents and other letters still count" {
   )
 
   check_everywhere(one, other, are_same: false)
+}
+
+test "a job isn't filled twice because its name has other capitals" with scenarios {
+  with_hall(() => {
+    expect call(["need 2 ɔkwan", "need 2 Ɔkwan"]) == refused("today.jobs:2: Ɔkwan is needed twice")
+  })
+}
+
+test "names are found in any case, however their accents are stored" with scenarios {
+  fields = "field card: unique number\nfield sınıf: one of Régulier, yardımcı"
+  rules = "{fields}\nby sınıf\nby card"
+  rows = "card,SINIF\n1,YARDIMCI\n2,Re\u{301}gulier\n3,yardımcı\n"
+  with_files(rules, rows, () => {
+    expect call([
+      "need 1 grua",
+      "need 1 grúa",
+      "need 1 ɔkwan",
+      "prefer Ɔkwan if card is 2",
+      "prefer GRU\u{301}A if card is 1",
+    ])
+      == printed([
+        "1. card 2 gets ɔkwan",
+        "2. card 1 gets grúa",
+        "3. card 3 gets grua",
+        "All jobs are filled.",
+      ])
+  })
 }
