@@ -9,6 +9,7 @@ import ./padding { is_padding }
 pub data Row { line: Int, cells: List<Text> }
 
 spec fn is_filled(record: [List<u8>]) -> Bool {
+  opaque  // or the proof of `read_filled_rows` gets lost in its characters
   any cell in record {
     any code in utf8_chars(cell) { not is_blank_char(code) }
   }
@@ -67,6 +68,15 @@ fn demand_no_stray_quote(line: Int, cells: [Text], role: Role) {
   }
 }
 
+// A spreadsheet saves a blank row as a line of commas.
+fn is_blank_row(cells: [Text]) -> Bool {
+  claim every record: List<List<u8>> {
+    if are_cells_of(cells, record) { result != is_filled(record) }
+  }
+
+  cells.all(cell => cell.is_blank())
+}
+
 fn read_filled_rows(text: Str) -> List<Row> {
   spec filled = filled_records(csv.without_bom(text.bytes, true))
   claim if succeeds {
@@ -80,8 +90,7 @@ fn read_filled_rows(text: Str) -> List<Row> {
     invariant every at in 0..rows.size { are_cells_of(rows[at].cells, filled[at]) }
     invariant reader.separator_byte() == ',' and not reader.is_exact()
 
-    // A spreadsheet saves a blank row as a line of commas.
-    if reader.row.all(cell => cell.is_blank()) {
+    if is_blank_row(reader.row) {
       demand_no_stray_quote(reader.line, reader.row, :blank)
     } else {
       rows.push(Row { line: reader.line, cells: reader.row })

@@ -6,7 +6,7 @@ import ./mistakes { Problem }
 import ./names { Name }
 
 // The keyed roster replaces any column that has this heading.
-pub const key_heading = Name("dispatch_key")
+pub const key_heading = "dispatch_key"
 
 // The cells are as they were written, for printing. Each one's name has no spaces around it.
 pub type Header { line: Int, pub readonly cells: List<Text>, headings: List<Name> }
@@ -15,9 +15,8 @@ pub type Header { line: Int, pub readonly cells: List<Text>, headings: List<Name
 
 pub data Column { field: Field, position: Int }
 
-pub spec fn is_named(cell: Str, name: Name) -> Bool {
-  names.are_same(unicode.trim(cell), name.written)
-}
+// For claims, which speak of the cells as they were written.
+pub fn is_named(cell: Str, name: Str) -> Bool { names.are_same(unicode.trim(cell), name) }
 
 pub fn Header.new(row: Row) -> Header {
   claim result.cells == row.cells
@@ -32,14 +31,14 @@ pub fn Header.holds_keys_at(self, position: Int) -> Bool {
   require 0 <= position < @cells.size
   claim result == is_named(@cells[position], key_heading)
 
-  @headings[position].is_same_as(key_heading)
+  @headings[position].is_same_as(Name(key_heading))
 }
 
 pub fn Header.column_for(self, field: Field) -> Column {
   claim if succeeds {
     result.field == field
       and 0 <= result.position < @cells.size
-      and is_named(@cells[result.position], field.name)
+      and is_named(@cells[result.position], field.name.written)
       and not is_named(@cells[result.position], key_heading)
   }
 

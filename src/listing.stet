@@ -22,7 +22,9 @@ spec fn shown(hall: Roster, cells: [Text]) -> [Text] {
 // Leaving out old keys never loses a column that the rules declare.
 pub proof fn every_field_is_shown(hall: Roster) {
   claim every field in hall.compiled.fields {
-    any at in kept_positions(hall.header.cells) { is_named(hall.header.cells[at], field.name) }
+    any at in kept_positions(hall.header.cells) {
+      is_named(hall.header.cells[at], field.name.written)
+    }
   }
 }
 
@@ -57,9 +59,7 @@ fn table_lines(hall: Roster) -> List<List<Text>> {
   }
 
   columns = kept_columns(hall.header)
-  var lines: List<List<Text>> = [
-    ["turn"] + pick(hall.header.cells, columns) + [key_heading.written],
-  ]
+  var lines: List<List<Text>> = [["turn"] + pick(hall.header.cells, columns) + [key_heading]]
   for index, entry in lineup.of(hall.compiled, hall.workers) {
     lines.push(["{index + 1}"] + pick(hall.rows[entry.row].cells, columns) + [entry.key])
   }
@@ -75,13 +75,13 @@ pub fn as_csv(hall: Roster) -> Text {
   // Each entry has a line, with its key and the row that the key was made from.
   claim if lineup.of(hall.compiled, hall.workers) returns called {
     result.bytes
-      == csv_line(key_heading.written, shown(hall, hall.header.cells))
+      == csv_line(key_heading, shown(hall, hall.header.cells))
         + called.flat_map(entry => csv_line(entry.key, shown(hall, hall.rows[entry.row].cells)))
   }
 
   columns = kept_columns(hall.header)
   var writer = csv.Writer.for_programs(',', line_ending: :lf)
-  writer.write_row([key_heading.written] + pick(hall.header.cells, columns))
+  writer.write_row([key_heading] + pick(hall.header.cells, columns))
   for entry in lineup.of(hall.compiled, hall.workers) {
     writer.write_row([entry.key] + pick(hall.rows[entry.row].cells, columns))
   }

@@ -20,8 +20,8 @@ fn caseless_form(name: Str) -> Text {
   form
 }
 
-// Two spellings are the same name.
-pub spec fn are_same(one: Str, other: Str) -> Bool { caseless_form(one) == caseless_form(other) }
+// For claims. Code keeps a Name, so that its caseless form is worked out once.
+pub fn are_same(one: Str, other: Str) -> Bool { caseless_form(one) == caseless_form(other) }
 
 // Compare names by `is_same_as`, search by `find`, and key a Map by `caseless`. `==` also compares
 // the spelling, so it's only for values that hold copies of one name, as a field's copies do.

@@ -19,7 +19,8 @@ pub type Roster {
   claim all_differ(@workers, @compiled.id_field)
   claim every field in @compiled.fields {
     any at in 0..@header.cells.size {
-      is_named(@header.cells[at], field.name) and not is_named(@header.cells[at], key_heading)
+      is_named(@header.cells[at], field.name.written)
+        and not is_named(@header.cells[at], key_heading)
     }
   }
 

@@ -37,7 +37,7 @@ spec fn has_cell(worker: Worker, field: Field, cell: Str) -> Bool {
 pub spec fn comes_from(worker: Worker, fields: [Field], header: [Text], cells: [Text]) -> Bool {
   cells.size == header.size and every field in fields {
     any at in 0..header.size {
-      is_named(header[at], field.name) and has_cell(worker, field, unicode.trim(cells[at]))
+      is_named(header[at], field.name.written) and has_cell(worker, field, unicode.trim(cells[at]))
     }
   }
 }
