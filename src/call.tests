@@ -221,6 +221,17 @@ test "a worker can't have a job if that would leave a place empty, or someone wa
   })
 }
 
+test "a skip or a request that matches nobody changes nothing" with scenarios {
+  with_hall(() => {
+    line = each("skip if card is 77", "prefer yard if card is 77")
+    expect call(["need 1 gate", "need 1 yard", line]) == printed([
+      "1. Émile Roy (card 7) gets gate",
+      "2. Marta Kowalski (card 31) gets yard",
+      "All jobs are filled.",
+    ])
+  })
+}
+
 test "a bad jobs file is refused with its name and line, and calls nobody" with scenarios {
   with_hall(() => {
     expect call(["need 1 crane if skills has crane", "need 2 general", "need 1 CRANE"])

@@ -10,6 +10,7 @@ const hall_recipe: Str = embed "../examples/recipe.txt"
 const hall_why: Str = embed "../examples/why.txt"
 const hall_jobs: Str = embed "../examples/today.jobs"
 const hall_call: Str = embed "../examples/call.txt"
+const readme: Str = embed "../README.md"
 
 fn with_example(scene: fn()) { with_files(hall_rules, hall_roster, scene) }
 
@@ -24,6 +25,10 @@ test "the example's call" with scenarios {
     write_file("jobs", hall_jobs)
     expect run_command("call rules roster jobs --start 400") == CommandResult { stdout: hall_call }
   })
+}
+
+test "README.md shows the example's jobs and its call" {
+  expect readme.contains(hall_jobs) and readme.contains(hall_call)
 }
 
 fn check_by_hand(options: Str = "") {

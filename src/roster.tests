@@ -42,6 +42,12 @@ test "each field needs exactly one column" {
   expect roster_of(rules, headings).workers.is_empty()
 }
 
+test "a repeated header becomes a worker if every field is a text" {
+  expect roster_of("field name: unique text\nby name", "name\nLi\nname\nLin\n").workers.size == 3
+  expect complaint("{headings}7,Li,,\n{headings}")
+    == (3, `card must be a whole number of up to 18 digits, not "card"`)
+}
+
 test "of several mistakes, the kind that's looked for first is reported" {
   (bad_csv, blank_ditto) = ("9,a\"b\"c,,", ",,,\"\n\"")
   (short, ditto) = ("10,Lu", "11,Al,,\"\n12,Bo,,\"")

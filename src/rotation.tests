@@ -161,3 +161,11 @@ test "the next start stays on one line, and can't drive the terminal" with scena
     expect last_line(["need 1 general"], "a") == "Next start: {shown}"
   })
 }
+
+test "starting from a control character's stand-in skips that value" with scenarios {
+  rules = "field name: unique text\nby name rotating from --start"
+  with_files(rules, "name\nAda\nq\u{1}r\n", () => {
+    expect last_line(["need 1 general"], "a") == "Next start: q\u{fffd}r"
+    expect call(["need 1 general"], "--start q\u{fffd}r").stdout.starts_with("1. Ada gets general")
+  })
+}
