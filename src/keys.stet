@@ -8,7 +8,7 @@ import ./groups { Group, flipped, groups_of, is_ahead }
 import ./order {
   Rule, Sorting, Worker, applies, decides, goes_before, holds, wraps_around, prefers, ties,
 }
-import ./recipe { Recipe, is_settled, settles }
+import ./recipe { Recipe, is_settled }
 import ./values { Value }
 
 part proofs/keys

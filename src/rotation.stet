@@ -1,7 +1,7 @@
 // Works out where tomorrow's rotation starts.
 import ./hiring { Outcome, Turn }
 import ./keys
-import ./order { Rule, Worker, applies, prefers }
+import ./order { Worker, applies, prefers }
 import ./recipe { Rotation }
 import ./roster { Roster }
 import ./values { Value }
